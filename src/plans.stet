@@ -1,0 +1,72 @@
+// Chooses what to make, and from what.
+import ./projects { Part, Project }
+import ./props { Prop }
+
+// `cast` has the prop that plays each of the project's parts, in the same order.
+pub data Plan { project: Project, cast: List<Prop> }
+
+// Each part has an available prop that suits it, and no prop plays two parts.
+pub spec fn is_cast(cast: [Prop], parts: [Part], available: [Prop]) -> Bool {
+  cast.size == parts.size and every at in 0..cast.size {
+    available.has(cast[at]) and parts[at].accepts(cast[at]) and not cast[..at].has(cast[at])
+  }
+}
+
+// Returns every way to fill these parts. Taking the first prop that suits each wouldn't do: the
+// pancake might become a sail when it's the only thing left that could be the rigging.
+fn casts(parts: [Part], available: [Prop]) -> List<List<Prop>> {
+  if parts.is_empty() { return [[]] }
+
+  last = parts.size - 1
+  var found = List<List<Prop>>()
+  for start in casts(parts[..last], available) {
+    for prop in available {
+      if parts[last].accepts(prop) and not start.has(prop) { found.push(start + [prop]) }
+    }
+  }
+
+  found
+}
+
+pub fn can_finish(project: Project, available: [Prop]) -> Bool {
+  not casts(project.parts(), available).is_empty()
+}
+
+pub fn closest(available: [Prop]) -> Project {
+  Project.all.first_where(project => can_finish(project, available))
+    else panic("a sculpture needs no props")
+}
+
+// The castle that was promised to the viewers.
+pub fn original() -> Plan {
+  Plan { project: :castle, cast: Project.castle.parts().map(part => part.ideal) }
+}
+
+// Ranks the casts of one project. The best wastes the fewest props that she has already picked up,
+// then has the fewest stand-ins, and then brings in the fewest props that she hasn't announced.
+fn awkwardness(
+  cast: [Prop],
+  parts: [Part],
+  picked_up: [Prop],
+  announced: [Prop],
+) -> (Int, Int, Int) {
+  var stand_ins = 0
+  for at, part in parts {
+    if cast[at] != part.ideal { stand_ins += 1 }
+  }
+
+  wasted = picked_up.count(prop => not cast.has(prop))
+  (wasted, stand_ins, cast.count(prop => not announced.has(prop)))
+}
+
+// Returns the plan to follow instead of this one, now that these props are available.
+pub fn Plan.revised(self, available: [Prop], picked_up: [Prop]) -> Plan {
+  project = closest(available)
+  parts = project.parts()
+  choices = casts(parts, available)
+
+  // In a tie she keeps the cast that she has, so that props don't swap parts for no reason.
+  cast = choices.min_by(choice => (awkwardness(choice, parts, picked_up, @cast), choice != @cast))
+    else panic("the closest project has a cast")
+  Plan { project, cast }
+}
