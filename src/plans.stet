@@ -15,14 +15,36 @@ pub spec fn is_cast(cast: [Prop], parts: [Part], available: [Prop]) -> Bool {
 // Returns every way to fill these parts. Taking the first prop that suits each wouldn't do: the
 // pancake might become a sail when it's the only thing left that could be the rigging.
 fn casts(parts: [Part], available: [Prop]) -> List<List<Prop>> {
+  claim every cast in result { is_cast(cast, parts, available) }
+  claim every cast: List<Prop> {
+    if is_cast(cast, parts, available) { result.has(cast) }
+  }
+
   if parts.is_empty() { return [[]] }
 
   last = parts.size - 1
   var found = List<List<Prop>>()
-  for start in casts(parts[..last], available) {
-    for prop in available {
+  starts = casts(parts[..last], available)
+  for done, start in starts {
+    invariant every cast: List<Prop> {
+      if is_cast(cast, parts, available) and starts[..done].has(cast[..last]) { found.has(cast) }
+    }
+
+    for tried, prop in available {
+      invariant every cast: List<Prop> {
+        if is_cast(cast, parts, available)
+            and (starts[..done].has(cast[..last])
+              or (cast[..last] == start and available[..tried].has(cast[last]))) {
+          found.has(cast)
+        }
+      }
+
       if parts[last].accepts(prop) and not start.has(prop) { found.push(start + [prop]) }
     }
+  }
+
+  prove every cast: List<Prop> {
+    if is_cast(cast, parts, available) { is_cast(cast[..last], parts[..last], available) }
   }
 
   found
@@ -32,7 +54,16 @@ pub fn can_finish(project: Project, available: [Prop]) -> Bool {
   not casts(project.parts(), available).is_empty()
 }
 
+// No cast at all would finish a project that's closer than this one.
+pub spec fn has_none_closer(project: Project, available: [Prop]) -> Bool {
+  every other: Project, cast: List<Prop> {
+    if other.is_closer_than(project) { not is_cast(cast, other.parts(), available) }
+  }
+}
+
 pub fn closest(available: [Prop]) -> Project {
+  claim has_none_closer(result, available)
+
   Project.all.first_where(project => can_finish(project, available))
     else panic("a sculpture needs no props")
 }
@@ -61,6 +92,9 @@ fn awkwardness(
 
 // Returns the plan to follow instead of this one, now that these props are available.
 pub fn Plan.revised(self, available: [Prop], picked_up: [Prop]) -> Plan {
+  claim is_cast(result.cast, result.project.parts(), available)
+  claim has_none_closer(result.project, available)
+
   project = closest(available)
   parts = project.parts()
   choices = casts(parts, available)
