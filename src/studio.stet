@@ -1,0 +1,86 @@
+// The studio floor: what stands where, and how to walk around it.
+
+pub const width = 27
+pub const depth = 14
+
+// = is a shelf, * is a prop's place in front of it, T is the craft table and d is a den. The
+// cameras stand just below the last row.
+const floor_plan: [Str; depth] = [
+  "===========================",
+  "...*....*....*....*....*...",
+  "...........................",
+  ".==========.....==========.",
+  "...*....*.........*....*...",
+  "...........................",
+  ".=====....TTTTTTT....=====.",
+  "...*......TTTTTTT......*...",
+  "...........................",
+  "......===============......",
+  "........*....*....*........",
+  "...........................",
+  "dddd...................dddd",
+  "dddd...................dddd",
+]
+
+pub type Column = Int where 0 <= it < width
+pub type Row = Int where 0 <= it < depth
+pub data Spot { x: Column, y: Row }
+
+// Where the presenter stands to work, behind the table.
+pub const workplace = Spot { x: 13, y: 5 }
+
+pub table Direction | dx: Int | dy: Int {
+  up                | 0       | -1
+  down              | 0       | 1
+  left              | -1      | 0
+  right             | 1       | 0
+}
+
+pub type Tile = floor | prop_place | den | shelf | craft_table
+
+pub fn Spot.tile(self) -> Tile {
+  match floor_plan[@y][@x] {
+    '=' => :shelf
+    'T' => :craft_table
+    '*' => :prop_place
+    'd' => :den
+    else => :floor
+  }
+}
+
+// Nobody but the puppy can see into a den.
+pub fn Spot.is_hidden(self) -> Bool { @tile() == :den }
+
+// Counts a diagonal as one step.
+pub fn Spot.distance(self, other: Spot) -> Int { max((@x - other.x).abs(), (@y - other.y).abs()) }
+
+// Returns none if a wall or furniture is in the way.
+pub fn Spot.step(self, direction: Direction) -> Spot? {
+  next = Spot { x: try Column.of(@x + direction.dx), y: try Row.of(@y + direction.dy) }
+  if next.tile() is :shelf | :craft_table { none } else { next }
+}
+
+pub const spots: List<Spot> =
+  List.filled_by(width * depth, at => Spot { x: at % width, y: at / width })
+
+pub const prop_places: List<Spot> = spots.filter(spot => spot.tile() == :prop_place)
+
+// Returns the first step of a shortest walk to `goal`, or none if there's no walk to take.
+pub fn Spot.way_to(self, goal: Spot) -> (Direction, Spot)? {
+  if self == goal { return none }
+
+  // The search spreads out from the goal, until it meets one of this spot's neighbors.
+  var queue = Deque<Spot>(), seen = Set.of([goal])
+  queue.push_back(goal)
+  while queue.pop_front() is some(reached) {
+    for direction in Direction.all {
+      if @step(direction) == reached { return (direction, reached) }
+      if reached.step(direction) is some(next) and not seen.has(next) {
+        seen.add(next)
+        queue.push_back(next)
+      }
+    }
+  }
+
+  none
+}

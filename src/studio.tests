@@ -1,0 +1,27 @@
+import ./props { Prop }
+
+fn walk(from: Spot, goal: Spot) -> List<Spot> {
+  var path: List<Spot> = [from]
+  while path[path.size - 1].way_to(goal) is some((_, next)) { path.push(next) }
+  path
+}
+
+test "the floor is a rectangle, with a place for each prop" {
+  expect floor_plan.all(row => row.size == width)
+  expect prop_places.size == Prop.all.size
+}
+
+test "walls and furniture are in the way" {
+  expect workplace.step(:down) is none
+  expect workplace.step(:left) == Spot { x: 12, y: 5 }
+  expect Spot { x: 0, y: 1 }.step(each(:left, :up)) is none
+}
+
+test "every prop's place can be reached from the table" {
+  place = each(prop_places)
+  expect walk(workplace, place).last() == place
+}
+
+test "a walk takes the short way around the table" {
+  expect walk(Spot { x: 11, y: 5 }, Spot { x: 11, y: 8 }).size == 8
+}
