@@ -22,6 +22,10 @@ pub table Prop | title: Str       | shape: Shape | stickiness: Stickiness {
   honey        | "honey"          | :runny       | 2
 }
 
+pub const count = 14
+
+expect Prop.all.size == count
+
 // What a part of a model wants a prop for.
 pub type Quality = shape | stickiness
 

@@ -51,6 +51,11 @@ pub fn Spot.tile(self) -> Tile {
 // Nobody but the puppy can see into a den.
 pub fn Spot.is_hidden(self) -> Bool { @tile() == :den }
 
+// There's one den on each side of the studio.
+pub fn Spot.is_in_den_with(self, other: Spot) -> Bool {
+  @is_hidden() and other.is_hidden() and (@x < width / 2) == (other.x < width / 2)
+}
+
 // Counts a diagonal as one step.
 pub fn Spot.distance(self, other: Spot) -> Int { max((@x - other.x).abs(), (@y - other.y).abs()) }
 

@@ -1,0 +1,74 @@
+// Where the props really are, whatever the presenter may believe.
+import arrays
+import random
+import ./props { Prop }
+import ./studio { Spot }
+
+// A spot for each prop, in the order of `Prop.all`.
+pub type Layout = [Spot; props.count]
+
+pub fn shuffled_layout(edit rng: random.Rng) -> Layout {
+  var layout = [studio.workplace; props.count]
+  for at, place in studio.prop_places { layout[at] = place }
+  rng.shuffle(edit layout)
+  layout
+}
+
+// The props that the presenter hasn't picked up. `carried` is the one in the puppy's mouth.
+pub type Stock {
+  pub readonly homes: Layout,
+  spots: [Spot?; props.count],
+  pub readonly carried: Prop? = none,
+}
+  claim if @carried is some(prop) { @spots[Int(prop)] is none }
+
+pub fn Stock.new(homes: Layout) -> Stock {
+  Stock { homes, spots: arrays.map(homes, home => some(home)) }
+}
+
+// Returns none if the presenter or the puppy has it.
+pub fn Stock.spot_of(self, prop: Prop) -> Spot? { @spots[Int(prop)] }
+
+pub fn Stock.has(self, prop: Prop) -> Bool { @spot_of(prop) is not none or @carried == prop }
+
+// Returns where the prop is lying, unless that's in a den.
+pub fn Stock.in_the_open(self, prop: Prop) -> Spot? {
+  spot = try @spot_of(prop)
+  if spot.is_hidden() { none } else { spot }
+}
+
+pub fn Stock.is_stolen(self, prop: Prop) -> Bool { @has(prop) and @in_the_open(prop) is none }
+
+// Returns the prop on this spot, or else one that's next to it.
+pub fn Stock.within_reach(self, from: Spot) -> Prop? {
+  Prop.all.first_where(prop => @spot_of(prop) == from)
+    else Prop.all.first_where(prop => @spot_of(prop) is some(spot) and spot.distance(from) <= 1)
+}
+
+pub fn Stock.grab(edit self, from: Spot) {
+  require @carried is none
+
+  prop = @within_reach(from) else return
+  @spots[Int(prop)] = none
+  @carried = prop
+}
+
+pub fn Stock.drop_at(edit self, spot: Spot) {
+  prop = @carried else return
+  @spots[Int(prop)] = if spot.is_hidden() { @room_near(spot) } else { spot }
+  @carried = none
+}
+
+// A hoard is spread over its den while there's room, so that any of it can be taken out again.
+fn Stock.room_near(self, spot: Spot) -> Spot {
+  free = studio.spots.filter(other => other.is_in_den_with(spot) and not @spots.has(other))
+  free.min_by(other => other.distance(spot)) else spot
+}
+
+pub fn Stock.return_to_shelf(edit self) {
+  prop = @carried else return
+  @spots[Int(prop)] = @homes[Int(prop)]
+  @carried = none
+}
+
+pub fn Stock.use_up(edit self, prop: Prop) { @spots[Int(prop)] = none }

@@ -1,0 +1,41 @@
+const den = Spot { x: 3, y: 12 }
+
+fn full_stock(seed: Int = 1) -> Stock {
+  var rng = random.new(seed)
+  Stock(shuffled_layout(edit rng))
+}
+
+fn Stock.carry_off(edit self, prop: Prop, to: Spot) {
+  @grab(@homes[Int(prop)])
+  expect @carried == prop
+  @drop_at(to)
+}
+
+test "each prop starts in a place of its own" (seed: Int) {
+  expect Set.of(full_stock(seed).homes) == Set.of(studio.prop_places)
+}
+
+test "a prop can be reached from one step away, but not two" {
+  stock = full_stock()
+  home = stock.homes[Int(Prop.glue)]
+  expect stock.within_reach(Spot { x: home.x + 1, y: home.y + 1 }) == :glue
+  expect stock.within_reach(Spot { x: home.x + 2, y: home.y }) is none
+}
+
+test "a prop is stolen in a mouth or a den, but not on the open floor" {
+  var stock = full_stock()
+  stock.carry_off(:glue, den)
+  stock.carry_off(:tape, Spot { x: 4, y: 12 })
+  stock.grab(stock.homes[Int(Prop.honey)])
+  expect Prop.all.filter(prop => stock.is_stolen(prop)) == [:glue, :honey]
+
+  stock.return_to_shelf()
+  expect stock.carried is none and stock.spot_of(:honey) == stock.homes[Int(Prop.honey)]
+}
+
+test "a hoard spreads over its den, and piles up when that's full" {
+  var stock = full_stock()
+  for prop in Prop.all { stock.carry_off(prop, den) }
+  expect Set.of(stock.spots).size == 8
+  expect stock.spots.all(place => place is some(spot) and spot.is_hidden() and spot.x < 4)
+}
