@@ -1,0 +1,63 @@
+// What the presenter believes, and the plan that follows from it. This module can't see where the
+// props really are.
+import ./plans { Plan }
+import ./props { Prop }
+import ./stock { Layout }
+import ./studio { Spot }
+
+pub type Mind {
+  last_seen: Layout,
+  // All but the props that she knows to be missing.
+  pub readonly available: List<Prop>,
+  // The props that are in her hands or on the model.
+  pub readonly picked_up: List<Prop>,
+  pub readonly plan: Plan,
+}
+  // She's always making the closest project that she believes she can finish.
+  claim plans.is_cast(@plan.cast, @plan.project.parts(), @available)
+  claim plans.has_none_closer(@plan.project, @available)
+
+  // No prop is picked up twice.
+  claim every prop in @picked_up { @picked_up.count(other => other == prop) == 1 }
+
+pub fn Mind.new(layout: Layout) -> Mind {
+  claim every prop: Prop { not result.misses(prop) }
+
+  Mind { last_seen: layout, available: Prop.all, picked_up: [], plan: plans.original() }
+}
+
+pub fn Mind.misses(self, prop: Prop) -> Bool { not @available.has(prop) }
+
+// Returns where she'd go to fetch this prop, or none if she has it or knows that it's missing.
+pub fn Mind.expected_spot(self, prop: Prop) -> Spot? {
+  if @misses(prop) or @picked_up.has(prop) { none } else { @last_seen[Int(prop)] }
+}
+
+// Returns the next prop to fetch and where she expects it, or none if she has all that she needs.
+pub fn Mind.errand(self) -> (Prop, Spot)? {
+  prop = try @plan.cast.first_where(needed => not @picked_up.has(needed))
+  (prop, @last_seen[Int(prop)])
+}
+
+pub fn Mind.pick_up(edit self, prop: Prop) {
+  proved require not @picked_up.has(prop)
+
+  @picked_up.push(prop)
+}
+
+pub fn Mind.lose(edit self, lost: Prop) {
+  claim every prop: Prop { @misses(prop) == ((old self).misses(prop) or prop == lost) }
+
+  @available.retain(prop => prop != lost)
+  @plan = @plan.revised(@available, @picked_up)
+}
+
+pub fn Mind.find(edit self, found: Prop, spot: Spot) {
+  claim every prop: Prop { @misses(prop) == ((old self).misses(prop) and prop != found) }
+
+  @last_seen[Int(found)] = spot
+  if not @available.has(found) {
+    @available.push(found)
+    @plan = @plan.revised(@available, @picked_up)
+  }
+}
