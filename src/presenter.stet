@@ -1,0 +1,120 @@
+// The presenter on the studio floor: what she does next, and what she can see.
+import ./mind { Mind }
+import ./props { Prop }
+import ./stock { Layout, Stock }
+import ./studio { Direction, Spot }
+
+const sight_range = 4
+
+// How many beats each thing takes her.
+const greeting_beats = 40
+const step_beats = 4
+const pick_up_beats = 12
+const attach_beats = 40
+const fluster_beats = 40
+
+// Something that she has to say a few words about.
+pub type Event =
+  | picked_up(Prop)
+  | attached(Prop)
+  | looked_in_vain(Prop)
+  | saw_taken(Prop)
+  | found_moved(Prop)
+  | turned_up(Prop)
+  | finished
+
+pub type Presenter {
+  pub readonly mind: Mind,
+  pub readonly spot: Spot = studio.workplace,
+  pub readonly facing: Direction = :down,
+  pub readonly holding: Prop? = none,
+  // The props on the model, in the order that she put them there.
+  pub readonly model: List<Prop> = [],
+  pub readonly has_finished: Bool = false,
+  busy_beats: Size = greeting_beats,
+}
+
+pub fn Presenter.new(layout: Layout) -> Presenter { Presenter { mind: Mind(layout) } }
+
+// She sees a wedge in front of her and whatever is at her feet. She's tall enough to see over the
+// furniture.
+pub fn Presenter.sees(self, other: Spot) -> Bool {
+  (dx, dy) = (other.x - @spot.x, other.y - @spot.y)
+  ahead = dx * @facing.dx + dy * @facing.dy
+  aside = (dx * @facing.dy + dy * @facing.dx).abs()
+  not other.is_hidden() and (@spot.distance(other) <= 1 or aside <= ahead <= sight_range)
+}
+
+// Takes in one thing in her sight that isn't as she believed, if there is one.
+pub fn Presenter.glance(edit self, stock: Stock, puppy: Spot) -> Event? {
+  if stock.carried is some(prop) and @sees(puppy) and not @mind.misses(prop) {
+    @mind.lose(prop)
+    return :saw_taken(prop)
+  }
+
+  // A gap on a shelf means nothing to her until she needs what was there.
+  prop = try Prop.all.first_where(other => {
+    stock.spot_of(other) is some(spot) and @sees(spot) and @mind.expected_spot(other) != spot
+  })
+
+  was_missing = @mind.misses(prop)
+  @mind.find(prop, stock.spot_of(prop) else panic("she has just seen it"))
+  if was_missing { :turned_up(prop) } else { :found_moved(prop) }
+}
+
+// Gets on with the model for one beat.
+pub fn Presenter.work(edit self, edit stock: Stock) -> Event? {
+  if @busy_beats > 0 {
+    @busy_beats -= 1
+    return none
+  }
+
+  if @holding is none and @mind.errand() is some((wanted, spot)) {
+    if @spot == spot { return @look_for(wanted, edit stock) }
+    @walk_toward(spot)
+    return none
+  }
+
+  if @spot != studio.workplace {
+    @walk_toward(studio.workplace)
+    return none
+  }
+
+  @facing = :down
+  prop = @holding else {
+    @has_finished = true
+    return :finished
+  }
+
+  @holding = none
+  @model.push(prop)
+  @busy_beats = attach_beats
+  :attached(prop)
+}
+
+fn Presenter.walk_toward(edit self, goal: Spot) {
+  (@facing, @spot) = @spot.way_to(goal) else panic("the whole floor is connected")
+  @busy_beats = step_beats - 1
+}
+
+// If the prop isn't where she left it, she looks around the whole set before she gives up on it.
+fn Presenter.look_for(edit self, wanted: Prop, edit stock: Stock) -> Event {
+  proved require not @mind.picked_up.has(wanted)
+
+  spot = stock.in_the_open(wanted) else {
+    @mind.lose(wanted)
+    @busy_beats = fluster_beats
+    return :looked_in_vain(wanted)
+  }
+
+  @busy_beats = pick_up_beats
+  if spot != @spot {
+    @mind.find(wanted, spot)
+    return :found_moved(wanted)
+  }
+
+  stock.use_up(wanted)
+  @mind.pick_up(wanted)
+  @holding = wanted
+  :picked_up(wanted)
+}

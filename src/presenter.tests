@@ -1,0 +1,76 @@
+import random
+
+const den = Spot { x: 3, y: 12 }
+
+fn opening(seed: Int = 1) -> (Presenter, Stock) {
+  var rng = random.new(seed)
+  layout = stock.shuffled_layout(edit rng)
+  (Presenter(layout), Stock(layout))
+}
+
+fn move(edit shelves: Stock, prop: Prop, to: Spot) {
+  shelves.grab(shelves.spot_of(prop) else panic("it isn't lying anywhere"))
+  shelves.drop_at(to)
+}
+
+fn work_to_the_end(edit her: Presenter, edit shelves: Stock) -> List<Event> {
+  var events = List<Event>()
+  while not her.has_finished {
+    if her.glance(shelves, den) is some(event) { events.push(event) }
+    if her.work(edit shelves) is some(event) { events.push(event) }
+  }
+
+  events
+}
+
+test "left alone, she makes the castle" (seed: Int) {
+  var (her, shelves) = opening(seed)
+  events = work_to_the_end(edit her, edit shelves)
+  expect her.model == [:carton, :tube, :roll, :cloth, :glue]
+  expect events.size == 11 and events.last() == :finished
+}
+
+test "she doesn't miss the glue until she goes for it, even if she passes its shelf" (seed: Int) {
+  var (her, shelves) = opening(seed)
+  move(edit shelves, :glue, den)
+  move(edit shelves, :cushion, den)
+  events = work_to_the_end(edit her, edit shelves)
+  expect events[7..9] == [:attached(:cloth), :looked_in_vain(:glue)]
+  expect not her.mind.misses(:cushion)
+}
+
+test "a prop that's left in the open is found" {
+  var (her, shelves) = opening()
+  move(edit shelves, :carton, Spot { x: 4, y: 13 })
+  events = work_to_the_end(edit her, edit shelves)
+  expect events[..2] == [:found_moved(:carton), :picked_up(:carton)]
+}
+
+test "she sees a theft in front of her, but not behind her back or far away" {
+  var (her, shelves) = opening()
+  shelves.grab(shelves.homes[Int(Prop.glue)])
+  expect her.glance(shelves, Spot { x: 13, y: 3 }) is none
+  expect her.glance(shelves, Spot { x: 13, y: 10 }) is none
+  expect her.glance(shelves, Spot { x: 17, y: 8 }) is none
+  expect her.glance(shelves, Spot { x: 16, y: 8 }) == :saw_taken(:glue)
+  expect her.glance(shelves, Spot { x: 16, y: 8 }) is none
+
+  shelves.drop_at(Spot { x: 16, y: 8 })
+  expect her.glance(shelves, den) == :turned_up(:glue)
+  expect her.mind.plan.cast.has(:glue)
+}
+
+test "a prop that's on the model takes a part in the next plan" {
+  var (her, shelves) = opening()
+  for prop in [Prop.glue, :tape, :honey] { move(edit shelves, prop, den) }
+  _ = work_to_the_end(edit her, edit shelves)
+  expect her.mind.plan.project == :ship
+  expect her.model == [:carton, :tube, :roll, :cloth, :paper, :pancake]
+}
+
+test "with nothing left at all, she still finishes" {
+  var (her, shelves) = opening()
+  for prop in Prop.all { move(edit shelves, prop, den) }
+  _ = work_to_the_end(edit her, edit shelves)
+  expect her.mind.plan.project == :sculpture and her.model.is_empty()
+}
