@@ -5,6 +5,9 @@ import ./props { Prop }
 // `cast` has the prop that plays each of the project's parts, in the same order.
 pub data Plan { project: Project, cast: List<Prop> }
 
+// Returns none if the plan has no use for this prop.
+pub fn Plan.part_of(self, prop: Prop) -> Part? { @project.parts()[try @cast.find(prop)] }
+
 // Each part has an available prop that suits it, and no prop plays two parts.
 pub spec fn is_cast(cast: [Prop], parts: [Part], available: [Prop]) -> Bool {
   cast.size == parts.size and every at in 0..cast.size {
