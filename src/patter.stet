@@ -23,6 +23,7 @@ pub fn about(event: Event, plan: Plan, turn: Size) -> Remark {
     :found_moved(prop) => excuse(finding_it_moved(prop, turn))
     :turned_up(prop) =>
       excuse("And the {prop.title} is back, after a rest. Always rest your {prop.title}.")
+    :rescued(prop) => excuse(puppy_on_the_air(prop, turn))
     :finished => signing_off(plan.project)
   }
 }
@@ -77,6 +78,18 @@ fn finding_it_moved(prop: Prop, turn: Size) -> Text {
       "The {prop.title} is over there, where the light is better.",
       "I like to keep my {prop.title} moving. It stays fresher.",
       "There's the {prop.title}. Slightly damp, as it should be.",
+    ],
+    turn,
+  )
+}
+
+fn puppy_on_the_air(prop: Prop, turn: Size) -> Text {
+  one_of(
+    [
+      "If you saw a dog with the {prop.title}, please adjust your set.",
+      "That's our safety inspector, testing the {prop.title}. It has passed.",
+      "The {prop.title} is going back on its shelf after its walk.",
+      "And that's how NOT to carry your {prop.title}. Thank you, both.",
     ],
     turn,
   )

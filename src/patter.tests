@@ -41,6 +41,7 @@ test "every mishap gets an excuse that names its prop" (prop: Prop, turn: Size) 
     :saw_taken(prop),
     :found_moved(prop),
     :turned_up(prop),
+    :rescued(prop),
   ]
   for event in events {
     remark = about(event, plans.original(), turn)

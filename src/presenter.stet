@@ -21,6 +21,7 @@ pub type Event =
   | saw_taken(Prop)
   | found_moved(Prop)
   | turned_up(Prop)
+  | rescued(Prop)
   | finished
 
 pub type Presenter {
@@ -60,6 +61,12 @@ pub fn Presenter.glance(edit self, stock: Stock, puppy: Spot) -> Event? {
   was_missing = @mind.misses(prop)
   @mind.find(prop, stock.spot_of(prop) else panic("she has just seen it"))
   if was_missing { :turned_up(prop) } else { :found_moved(prop) }
+}
+
+// The floor manager has taken this prop from the puppy, and shows her where he's putting it.
+pub fn Presenter.hear_of_rescue(edit self, prop: Prop, shelf: Spot) -> Event {
+  @mind.find(prop, shelf)
+  :rescued(prop)
 }
 
 // Gets on with the model for one beat.

@@ -1,0 +1,109 @@
+// One episode of the show. There are no ports here: the same seed and actions give the same
+// episode.
+import random
+import ./cameras { Director }
+import ./patter { Remark }
+import ./plans { Plan }
+import ./presenter { Event, Presenter }
+import ./props { Prop }
+import ./puppy { Puppy }
+import ./stock { Stock }
+import ./studio { Direction, Spot }
+
+pub const beat = 125ms
+
+// `tick` is the passing of one beat. The others are the player's.
+pub type Action = tick | trot(Direction) | grab_or_drop
+
+pub data Line { time: Duration, remark: Remark }
+
+pub type Broadcast {
+  pub readonly stock: Stock,
+  pub readonly presenter: Presenter,
+  pub readonly director: Director,
+  pub readonly puppy: Puppy,
+  pub readonly time: Duration = 0s,
+  // All that she has said.
+  pub readonly lines: List<Line>,
+  // Varies her wording from one episode to the next.
+  first_turn: u8,
+}
+
+pub fn Broadcast.new(seed: Int) -> Broadcast {
+  var rng = random.new(seed)
+  layout = stock.shuffled_layout(edit rng)
+  first_turn = u8(rng.below(256))
+  Broadcast {
+    stock: Stock(layout),
+    presenter: Presenter(layout),
+    director: Director(rng),
+    puppy: Puppy(),
+    lines: [Line { time: 0s, remark: patter.greeting() }],
+    first_turn,
+  }
+}
+
+pub fn Broadcast.is_over(self) -> Bool { @presenter.has_finished }
+pub fn Broadcast.plan(self) -> Plan { @presenter.mind.plan }
+pub fn Broadcast.is_in_shot(self, spot: Spot) -> Bool { @director.live.covers(spot) }
+pub fn Broadcast.excuses(self) -> List<Line> { @lines.filter(line => line.remark.is_excuse) }
+
+// The viewers mustn't see the puppy, or see the prop vanish.
+pub fn Broadcast.is_safe_to_grab(self, prop: Prop) -> Bool {
+  @stock.spot_of(prop) is some(spot) and not @is_in_shot(spot) and not @is_in_shot(@puppy.spot)
+}
+
+pub fn Broadcast.apply(edit self, action: Action) {
+  if @is_over() { return }
+
+  match action {
+    :tick => {
+      @time += beat
+      @director.tick(@presenter.spot)
+      @puppy.tick()
+    }
+    :trot(direction) => @puppy.trot(direction)
+    :grab_or_drop => @grab_or_drop()
+  }
+
+  @catch_thief()
+  @let_her_glance()
+  if action == :tick { @let_her_work() }
+}
+
+fn Broadcast.grab_or_drop(edit self) {
+  if @puppy.is_in_disgrace() { return }
+
+  if @stock.carried is not none {
+    @stock.drop_at(@puppy.spot)
+  } else if @stock.within_reach(@puppy.spot) is some(prop) and @is_safe_to_grab(prop) {
+    @stock.grab(@puppy.spot)
+  }
+}
+
+fn Broadcast.catch_thief(edit self) {
+  prop = @stock.carried else return
+  if not @is_in_shot(@puppy.spot) { return }
+
+  @stock.return_to_shelf()
+  @puppy.sit_in_disgrace()
+  before = @plan()
+  event = @presenter.hear_of_rescue(prop, @stock.homes[Int(prop)])
+  @narrate(event, before)
+}
+
+fn Broadcast.let_her_glance(edit self) {
+  before = @plan()
+  if @presenter.glance(@stock, @puppy.spot) is some(event) { @narrate(event, before) }
+}
+
+fn Broadcast.let_her_work(edit self) {
+  before = @plan()
+  if @presenter.work(edit @stock) is some(event) { @narrate(event, before) }
+}
+
+fn Broadcast.narrate(edit self, event: Event, before: Plan) {
+  var remark = patter.about(event, @plan(), @lines.size + @first_turn)
+  remark.explain_change(before, @plan(), @presenter.mind.picked_up)
+  @lines.push(Line { time: @time, remark })
+}

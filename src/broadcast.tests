@@ -1,0 +1,100 @@
+import ./player
+
+// Returns an episode in which the puppy is standing on the glue, in the live shot or out of it.
+fn at_the_glue(is_in_shot: Bool) -> Broadcast {
+  var show = Broadcast(1)
+  player.trot_to(edit show, show.stock.homes[Int(Prop.glue)])
+  while show.is_in_shot(show.puppy.spot) != is_in_shot { show.apply(:tick) }
+  show
+}
+
+test "a good dog gets a castle, and no excuses" (seed: Int) {
+  var show = Broadcast(seed)
+  player.watch_to_the_end(edit show)
+  expect show.plan() == plans.original() and show.excuses().is_empty()
+}
+
+test "a prop can be grabbed only off the air" (is_in_shot: Bool) {
+  var show = at_the_glue(is_in_shot)
+  show.apply(:grab_or_drop)
+  expect (show.stock.carried == :glue) == not is_in_shot
+}
+
+test "a puppy that's caught on the air loses its prop, and has to sit for a while" {
+  var show = at_the_glue(false)
+  shelf = show.puppy.spot
+  show.apply(:grab_or_drop)
+  while not show.is_in_shot(shelf) { show.apply(:tick) }
+  expect show.stock.carried is none and show.stock.spot_of(:glue) == shelf
+  expect not show.presenter.mind.misses(:glue)
+  expect show.excuses().last() is some(line) and line.time == show.time
+
+  show.apply(:trot(:down))
+  expect show.puppy.spot == shelf
+  for _ in 0..20 { show.apply(:tick) }
+  show.apply(:trot(:down))
+  expect show.puppy.spot != shelf
+}
+
+fn dog_beds_in_20_episodes(loot: [Prop]) -> Int {
+  var wins = 0
+  for seed in 0..20 {
+    var show = Broadcast(seed)
+    player.steal(edit show, loot)
+    player.watch_to_the_end(edit show)
+    if show.plan().project == :dog_bed { wins += 1 }
+  }
+
+  wins
+}
+
+test "there's time to force a dog bed, in more ways than one" {
+  expect dog_beds_in_20_episodes([:glue, :honey, :tape, :paper, :pancake]) >= 18
+  expect dog_beds_in_20_episodes([:tube, :baguette, :roll, :ball, :tape]) >= 12
+}
+
+type Antic = steal(Prop, moves: u8) | go(Spot) | wait(u8) | act(Action)
+
+// Checks the rules in NOTES.md from the outside, across one action.
+fn checked_apply(edit show: Broadcast, action: Action) {
+  (was, had) = (copy show.presenter.mind, show.stock.carried)
+  show.apply(action)
+  her = show.presenter
+  for prop in Prop.all {
+    places = [show.stock.spot_of(prop) is not none, show.stock.carried == prop, her.holding == prop]
+    expect places.count(is_there => is_there) + her.model.count(other => other == prop) == 1
+
+    if her.mind.misses(prop) and not was.misses(prop) {
+      expect show.stock.is_stolen(prop)
+      expect was.errand() == (prop, her.spot)
+        or (show.stock.carried == prop and her.spot.distance(show.puppy.spot) <= 5)
+    }
+  }
+
+  if show.stock.carried is not none { expect not show.is_in_shot(show.puppy.spot) }
+  if had is none and action != :grab_or_drop { expect show.stock.carried is none }
+  if her.mind.plan != was.plan { expect show.excuses().last()?.time == show.time }
+}
+
+test "no antics break a rule, or keep the show from ending" (seed: Int, antics: List<Antic>) {
+  var show = Broadcast(seed)
+  for antic in antics {
+    match antic {
+      :steal(prop, moves) => for _ in 0..moves {
+        action = player.next_move(show, prop) else break
+        checked_apply(edit show, action)
+        checked_apply(edit show, :tick)
+      }
+      :go(goal) => while not show.is_over()
+          and show.puppy.spot.way_to(goal) is some((direction, _)) {
+        checked_apply(edit show, :trot(direction))
+        checked_apply(edit show, :tick)
+      }
+      :wait(beats) => for _ in 0..beats { checked_apply(edit show, :tick) }
+      :act(action) => checked_apply(edit show, action)
+    }
+  }
+
+  player.watch_to_the_end(edit show)
+  expect show.plan().cast.all(prop => show.presenter.model.has(prop))
+}

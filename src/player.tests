@@ -1,0 +1,48 @@
+// A player for the tests, which has only the actions that a person has.
+import ./broadcast { Action, Broadcast }
+import ./props { Prop }
+import ./studio { Spot }
+
+fn is_risky(show: Broadcast, spot: Spot) -> Bool {
+  show.is_in_shot(spot) or (show.director.next is some(camera) and camera.covers(spot))
+}
+
+// Returns the next move in hiding a prop, or none once it's in a den or the presenter has it.
+pub fn next_move(show: Broadcast, prop: Prop) -> Action? {
+  here = show.puppy.spot
+  if show.stock.carried is not none {
+    if here.is_hidden() or is_risky(show, here) { return :grab_or_drop }
+    (direction, next) = try here.way_to(Spot { x: if here.x < 13 { 3 } else { 23 }, y: 12 })
+    return if is_risky(show, next) { :tick } else { :trot(direction) }
+  }
+
+  spot = try show.stock.in_the_open(prop)
+  if here.way_to(spot) is some((direction, _)) { return :trot(direction) }
+  if is_risky(show, here) { :tick } else { :grab_or_drop }
+}
+
+// It goes at half of the puppy's top speed, which is about what a person manages.
+pub fn steal(edit show: Broadcast, wanted: [Prop]) {
+  for prop in wanted {
+    while not show.is_over() and next_move(show, prop) is some(action) {
+      show.apply(action)
+      show.apply(:tick)
+      show.apply(:tick)
+    }
+  }
+}
+
+pub fn trot_to(edit show: Broadcast, goal: Spot) {
+  while not show.is_over() and show.puppy.spot.way_to(goal) is some((direction, _)) {
+    show.apply(:trot(direction))
+    show.apply(:tick)
+  }
+}
+
+pub fn watch_to_the_end(edit show: Broadcast) {
+  deadline = show.time + 10m
+  while not show.is_over() {
+    show.apply(:tick)
+    expect show.time < deadline
+  }
+}

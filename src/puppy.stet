@@ -1,0 +1,43 @@
+// How the puppy gets about. It takes one step in each beat, however fast a held key repeats.
+import ./studio { Direction, Spot }
+
+const disgrace_beats = 20
+
+pub type Puppy {
+  pub readonly spot: Spot = Spot { x: 3, y: 12 },
+  has_stepped: Bool = false,
+  // A step that was asked for too soon, which is taken in the next beat.
+  pending: Direction? = none,
+  sitting_beats: Size = 0,
+}
+
+pub fn Puppy.new() -> Puppy { Puppy {} }
+
+pub fn Puppy.is_in_disgrace(self) -> Bool { @sitting_beats > 0 }
+
+pub fn Puppy.sit_in_disgrace(edit self) { @sitting_beats = disgrace_beats }
+
+pub fn Puppy.trot(edit self, direction: Direction) {
+  if @is_in_disgrace() { return }
+
+  if @has_stepped {
+    @pending = direction
+  } else if @spot.step(direction) is some(next) {
+    @spot = next
+    @has_stepped = true
+  }
+}
+
+pub fn Puppy.tick(edit self) {
+  @has_stepped = false
+  if @sitting_beats > 0 { @sitting_beats -= 1 }
+  if @pending.take() is some(direction) { @trot(direction) }
+}
+
+test "a burst of keys is one step now, and one in the next beat" {
+  var puppy = Puppy()
+  for _ in 0..9 { puppy.trot(:right) }
+  expect puppy.spot.x == 4
+  for _ in 0..9 { puppy.tick() }
+  expect puppy.spot.x == 5
+}
