@@ -17,6 +17,10 @@ pub type Action = tick | trot(Direction) | grab_or_drop
 
 pub data Line { time: Duration, remark: Remark }
 
+pub fn timestamp(time: Duration) -> Text {
+  "{time.seconds() / 60}:{(time.seconds() % 60).zero_pad(2)}"
+}
+
 pub type Broadcast {
   pub readonly stock: Stock,
   pub readonly presenter: Presenter,

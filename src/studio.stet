@@ -69,6 +69,7 @@ pub const spots: List<Spot> =
   List.filled_by(width * depth, at => Spot { x: at % width, y: at / width })
 
 pub const prop_places: List<Spot> = spots.filter(spot => spot.tile() == :prop_place)
+pub const table_top: List<Spot> = spots.filter(spot => spot.tile() == :craft_table)
 
 // Returns the first step of a shortest walk to `goal`, or none if there's no walk to take.
 pub fn Spot.way_to(self, goal: Spot) -> (Direction, Spot)? {

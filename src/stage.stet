@@ -1,0 +1,111 @@
+// Draws the studio from above. A spot is two columns wide, which makes it roughly square.
+import extra/tui { Color, Frame, Style }
+import ./broadcast { Broadcast }
+import ./cameras { Camera }
+import ./props { Prop }
+import ./studio { Spot }
+
+pub const columns = studio.width * 2
+pub const rows = studio.depth + 1
+
+pub const puppy_icon = "🐶"
+pub const presenter_icon = "👩"
+
+pub table icon(prop: Prop) -> Str {
+  :tube     => "📜"
+  :roll     => "🧻"
+  :baguette => "🥖"
+  :carton   => "📦"
+  :shoebox  => "👟"
+  :cloth    => "🧣"
+  :paper    => "📰"
+  :pancake  => "🥞"
+  :ball     => "🎾"
+  :tape     => "💿"
+  :cushion  => "💜"
+  :wool     => "🧶"
+  :glue     => "🧴"
+  :honey    => "🍯"
+}
+
+// Each kind of ground has a texture as well as colors, so that it can be read without them.
+table Ground  | texture: Str | ink: u8 | paper: u8 {
+  floor       | "  "         | 240     | 234
+  next_shot   | "--"         | 178     | 58
+  live_shot   | "//"         | 160     | 52
+  den         | "~~"         | 25      | 17
+  shelf       | "=="         | 95      | 238
+  craft_table | "##"         | 137     | 94
+}
+
+fn ground(show: Broadcast, spot: Spot) -> Ground {
+  match spot.tile() {
+    :den => :den
+    :shelf => :shelf
+    :craft_table => :craft_table
+    _ if show.is_in_shot(spot) => :live_shot
+    _ if show.director.next is some(camera) and camera.covers(spot) => :next_shot
+    :floor | :prop_place => :floor
+  }
+}
+
+pub fn draw(edit frame: Frame, show: Broadcast) {
+  for spot in studio.spots { draw_ground(edit frame, show, spot) }
+  for camera in Camera.all { draw_camera(edit frame, show, camera) }
+  for prop in Prop.all {
+    draw_label(edit frame, show, prop)
+    if show.stock.spot_of(prop) is some(spot) { draw_icon(edit frame, show, spot, icon(prop)) }
+  }
+
+  // The model grows along the table, which has room for every prop.
+  her = show.presenter
+  for at, prop in her.model {
+    draw_icon(edit frame, show, studio.table_top[at], icon(prop))
+  }
+
+  draw_carried(edit frame, show, her.spot, her.holding)
+  draw_carried(edit frame, show, show.puppy.spot, show.stock.carried)
+  draw_icon(edit frame, show, her.spot, presenter_icon)
+  draw_icon(edit frame, show, show.puppy.spot, puppy_icon)
+}
+
+// A prop is drawn beside whoever has it, on the first side that has room.
+fn draw_carried(edit frame: Frame, show: Broadcast, carrier: Spot, carried: Prop?) {
+  prop = carried else return
+  beside = (carrier.step(:right) else carrier.step(:left) else carrier.step(:up)) else return
+  draw_icon(edit frame, show, beside, icon(prop))
+}
+
+fn draw_ground(edit frame: Frame, show: Broadcast, spot: Spot) {
+  kind = ground(show, spot)
+  style = Style { color: :numbered(kind.ink), background: :numbered(kind.paper) }
+  frame.put(spot.x * 2, spot.y, kind.texture, style)
+  if spot.tile() is :floor | :prop_place and show.presenter.sees(spot) {
+    frame.put(spot.x * 2, spot.y, "·", Style { ..style, color: :numbered(123), bold: true })
+  }
+}
+
+fn draw_icon(edit frame: Frame, show: Broadcast, spot: Spot, picture: Str) {
+  frame.put(spot.x * 2, spot.y, picture, Style { background: :numbered(ground(show, spot).paper) })
+}
+
+// A prop's name is on the shelf behind its place, and fades when it has gone.
+fn draw_label(edit frame: Frame, show: Broadcast, prop: Prop) {
+  home = show.stock.homes[Int(prop)]
+  color: Color = if show.stock.spot_of(prop) == home { :numbered(230) } else { :numbered(243) }
+  label = " {prop.name} "
+  frame.put(home.x * 2 + 1 - label.size / 2, home.y - 1, label, Style {
+    color,
+    background: :numbered(Ground.shelf.paper),
+  })
+}
+
+fn draw_camera(edit frame: Frame, show: Broadcast, camera: Camera) {
+  column = camera.x * 2
+  frame.put(column, studio.depth, "🎥", Style {})
+  if show.director.live == camera {
+    frame.put(column + 3, studio.depth, "LIVE", Style { color: :red, bold: true })
+  } else if show.director.next == camera {
+    frame.put(column + 3, studio.depth, "next", Style { color: :yellow, bold: true })
+  }
+}
