@@ -52,6 +52,11 @@ pub fn Broadcast.plan(self) -> Plan { @presenter.mind.plan }
 pub fn Broadcast.is_in_shot(self, spot: Spot) -> Bool { @director.live.covers(spot) }
 pub fn Broadcast.excuses(self) -> List<Line> { @lines.filter(line => line.remark.is_excuse) }
 
+// The props that she's counting on and that haven't been stolen.
+pub fn Broadcast.obtainable(self) -> List<Prop> {
+  @presenter.mind.available.filter(prop => not @stock.is_stolen(prop))
+}
+
 // The viewers mustn't see the puppy, or see the prop vanish.
 pub fn Broadcast.is_safe_to_grab(self, prop: Prop) -> Bool {
   @stock.spot_of(prop) is some(spot) and not @is_in_shot(spot) and not @is_in_shot(@puppy.spot)

@@ -1,6 +1,7 @@
 // What the screen shows, and what each key does.
 import extra/term_ui as ui
 import extra/tui { Key, Style }
+import ./book
 import ./broadcast { Broadcast }
 import ./stage
 import ./studio { Direction }
@@ -8,7 +9,8 @@ import ./studio { Direction }
 const min_columns = 80
 const min_rows = 24
 
-pub data App { episode: Int, show: Broadcast }
+pub type Scene = studio | book
+pub data App { episode: Int, show: Broadcast, scene: Scene = :studio }
 
 pub fn App.new(episode: Int) -> App { App { episode, show: Broadcast(episode) } }
 
@@ -26,7 +28,10 @@ pub fn draw(edit app: App) {
         "The show is paused until the terminal is at least {min_columns} by {min_rows}. Press q to quit."
       )
     } else {
-      on_the_air(edit app)
+      match app.scene {
+        :studio => on_the_air(edit app)
+        :book => craft_book(edit app)
+      }
     }
   })
 
@@ -42,16 +47,26 @@ fn on_the_air(edit app: App) {
   }
 
   if ui.is_pressed(:char(' ')) { app.show.apply(:grab_or_drop) }
+  if ui.is_pressed(:char('c')) { app.scene = :book }
   if ui.every("beat", broadcast.beat) { app.show.apply(:tick) }
 
   banner("ON AIR {broadcast.timestamp(app.show.time)}")
   ui.row(height: :fixed(stage.rows), gap: 1, () => {
     ui.canvas(width: :fixed(stage.columns), (edit frame) => stage.draw(edit frame, app.show))
+    book.summary(app.show)
   })
 
   ui.label("{stage.puppy_icon} {advice(app.show)}", style: Style { color: :yellow })
   subtitles(app.show)
-  key_hints("arrows trot   space grab or drop   q quit")
+  key_hints("arrows trot   space grab or drop   c craft book (pause)   q quit")
+}
+
+fn craft_book(edit app: App) {
+  if ui.is_pressed(:char('c')) or ui.is_pressed(:escape) { app.scene = :studio }
+
+  banner("THE CRAFT BOOK")
+  ui.column(height: :fill, padding: (2, 1), () => book.pages(app.show))
+  key_hints("c on with the show   q quit")
 }
 
 fn banner(title: Str) {

@@ -66,3 +66,28 @@ test "the show waits while the terminal is too small" {
   screen.session.resize((80, 24))
   expect screen.press().contains("ON AIR 0:01")
 }
+
+test "the craft book pauses the show" {
+  var screen = live_screen()
+  text = screen.press("c")
+  expect text.contains("boxy + soft + soft + flat")
+  expect text.contains("gluey  💿 tape  🧴 glue  🍯 honey") and text.contains("too late to steal")
+  screen.wait(80)
+  expect screen.press("c").contains("ON AIR 0:00")
+}
+
+fn line_with(text: Str, words: Str) -> Text {
+  text.lines().first_where(line => line.contains(words)) else panic("no line has {words}")
+}
+
+test "the player can see that the castle is doomed before she can" {
+  var screen = live_screen()
+  player.steal(edit screen.app.show, [:glue, :honey, :tape])
+  expect line_with(screen.press(), "> model castle").ends_with("doomed")
+  expect line_with(screen.press(), "mortar").ends_with("stolen!")
+  expect screen.press("c").contains("[🧴 glue]")
+
+  while screen.app.show.plan().project == :castle { screen.app.show.apply(:tick) }
+  expect line_with(screen.press("c"), "model castle").ends_with("out")
+  expect screen.press().contains("> pirate ship")
+}
