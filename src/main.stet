@@ -6,6 +6,7 @@ import io
 import screen_io { ScreenIo }
 import terminal
 import extra/term_ui as ui
+import ./finale
 import ./view { App }
 
 // Puppy on the Air: steal props from a live craft show until the presenter makes you a dog bed.
@@ -38,7 +39,8 @@ fn main() -> u8 {
     return io.report(1, "puppy: can't use the terminal: {e}")
   }
 
-  // Save the user's work however it ended, but act on what they chose only after a quit.
+  if app.show.is_over() { Console.print(finale.report(app.show).join("\n")) }
+
   match ending {
     :quit => 0
     :interrupted => 130  // as a shell reports Ctrl-C

@@ -19,6 +19,14 @@ test "q quits, and the terminal is put back" {
   expect Stdout.out.contains("PUPPY")
 }
 
+test "a finished episode is left in the terminal, and an unfinished one isn't" {
+  run_as_written()
+  (quit_after, is_over) = each((5s, false), (3m, true))
+  Stdin.after(quit_after, "q")
+  expect main() == 0
+  expect Stdout.out.ends_with("HER EXCUSES\nShe didn't need any. What a good dog.\n") == is_over
+}
+
 test "Ctrl-C isn't a success" {
   run_as_written()
   Stdin.after(1s, "\x03")

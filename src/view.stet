@@ -3,6 +3,7 @@ import extra/term_ui as ui
 import extra/tui { Key, Style }
 import ./book
 import ./broadcast { Broadcast }
+import ./finale
 import ./stage
 import ./studio { Direction }
 
@@ -29,6 +30,7 @@ pub fn draw(edit app: App) {
       )
     } else {
       match app.scene {
+        _ if app.show.is_over() => closing_credits(edit app)
         :studio => on_the_air(edit app)
         :book => craft_book(edit app)
       }
@@ -67,6 +69,17 @@ fn craft_book(edit app: App) {
   banner("THE CRAFT BOOK")
   ui.column(height: :fill, padding: (2, 1), () => book.pages(app.show))
   key_hints("c on with the show   q quit")
+}
+
+fn closing_credits(edit app: App) {
+  banner("THE END OF EPISODE {app.episode}")
+  ui.column(height: :fill, padding: (2, 1), () => {
+    lines = finale.report(app.show)
+    ui.scroll_list("report", lines.size, at => ui.text(lines[at], style: Style { bold: at == 0 }))
+  })
+
+  key_hints("arrows scroll   n next episode   q quit, and keep the transcript")
+  if ui.is_pressed(:char('n')) { app = App(app.episode + 1) }
 }
 
 fn banner(title: Str) {

@@ -91,3 +91,13 @@ test "the player can see that the castle is doomed before she can" {
   expect line_with(screen.press("c"), "model castle").ends_with("out")
   expect screen.press().contains("> pirate ship")
 }
+
+test "the show ends with the object and the transcript, and n starts another" {
+  var screen = live_screen()
+  player.steal(edit screen.app.show, [:glue, :honey, :tape, :paper, :pancake])
+  player.watch_to_the_end(edit screen.app.show)
+  text = screen.press()
+  expect text.contains("TODAY SHE MADE A DOG BED") and text.contains("HER EXCUSES")
+  expect screen.press("\x1b[F").contains("one dog bed, exactly as promised")
+  expect screen.press("n").contains("ON AIR 0:00") and screen.app.episode == 2
+}

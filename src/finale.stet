@@ -1,0 +1,137 @@
+// How an episode ends: her finished object, and the transcript of her excuses.
+import ./broadcast { Broadcast }
+import ./patter
+import ./projects { Project }
+
+// This is plain text, so that it can be both shown and left in the terminal afterward.
+pub fn report(show: Broadcast) -> List<Text> {
+  project = show.plan().project
+  var lines: List<Text> = ["TODAY SHE MADE A {project.title.upper_ascii()}", ""]
+  lines.append(beside(picture(project), materials(show)))
+  lines.push("")
+  if leftovers(show) is some(sentence) { lines.push(sentence) }
+
+  lines.append([verdict(project), "", "HER EXCUSES"])
+  excuses = show.excuses()
+  if excuses.is_empty() { lines.push("She didn't need any. What a good dog.") }
+  for line in excuses {
+    lines.push("{broadcast.timestamp(line.time)}  {line.remark.text}")
+  }
+
+  lines
+}
+
+fn materials(show: Broadcast) -> List<Text> {
+  plan = show.plan()
+  var captions = List<Text>()
+  for at, part in plan.project.parts() {
+    aside = if plan.cast[at] == part.ideal { "" } else { " (she meant to)" }
+    captions.push("{part.name}: {plan.cast[at].title}{aside}")
+  }
+
+  captions
+}
+
+fn leftovers(show: Broadcast) -> Text? {
+  model = show.presenter.model
+  if model.is_empty() { return "It's made of nothing at all, and is called Absence." }
+
+  cast = show.plan().cast
+  spare = model.filter(prop => not cast.has(prop)).map(prop => "the {prop.title}")
+  if spare.is_empty() { none } else { "Purely decorative: {patter.listed(spare)}." }
+}
+
+fn beside(drawing: [Str], captions: [Text]) -> List<Text> {
+  List.filled_by(max(drawing.size, captions.size), row => {
+    Text("  {(drawing.get(row) else "").pad_end(28)}{captions.get(row) else ""}".trim_end())
+  })
+}
+
+table verdict(project: Project) -> Str {
+  :castle     => "You can't sleep in a castle. Try hiding every prop of one kind."
+  :lighthouse => "Nobody could sleep with that light on. Keep stealing."
+  :ship       => "It looks suspiciously like bath time. Keep stealing."
+  :robot      => "It's related to the vacuum cleaner. Keep stealing."
+  :theater    => "Only the audience can sleep in a theater. So close!"
+  :dog_bed    => "You turn around three times and fall asleep on live television. YOU WIN!"
+  :cat_basket => "For the CAT. You hid something that the dog bed needed."
+  :hat        => "And you have to wear it. You hid something that the dog bed needed."
+  :sculpture  => "It wins a major prize. You sleep on the floor, having hidden far too much."
+}
+
+fn picture(project: Project) -> [Str; 6] {
+  match project {
+    :castle => [
+      `          |>         `,
+      ` |_|_|    |    |_|_| `,
+      ` |   |_|_|_|_|_|   | `,
+      ` | o |   ___   | o | `,
+      ` |   |  |   |  |   | `,
+      ` |___|__|___|__|___| `,
+    ]
+    :lighthouse => [
+      ` - _     /_\     _ - `,
+      ` - - - - |O| - - - - `,
+      `        /===\        `,
+      `        |   |        `,
+      `      __|===|__      `,
+      ` ~~~~/_________\~~~~ `,
+    ]
+    :ship => [
+      `         |[x]         `,
+      `        /|\          `,
+      `      /__|__\        `,
+      `   ______|_______/   `,
+      `   \  o   o   o /    `,
+      ` ~~~\__________/~~~~ `,
+    ]
+    :robot => [
+      `        _\_/_        `,
+      `       | (O) |       `,
+      `       |_===_|       `,
+      `   }--|  o o  |--{   `,
+      `      |_&&&&&_|      `,
+      `       _|   |_       `,
+    ]
+    :theater => [
+      `  _________________  `,
+      ` |\/\/\/\/^\/\/\/\/| `,
+      ` |)))    @@@    (((| `,
+      ` |))    (o.o)    ((| `,
+      ` |)_____/| |\_____(| `,
+      ` |_________________| `,
+    ]
+    :dog_bed => [
+      `            z  Z     `,
+      `     .---. z         `,
+      `    (| - -|)----.  , `,
+      `  ___\_(o)/ ~ ~ ~\/_ `,
+      ` (__________________)`,
+      `  |___ GOOD DOG ___| `,
+    ]
+    :cat_basket => [
+      `       /\_/\         `,
+      `      ( ^.^ )   )    `,
+      `   ___(_____)__(__   `,
+      `   \XXXXXXXXXXXXX/   `,
+      `    \XXX SMUG XX/    `,
+      `     \XXXXXXXXX/     `,
+    ]
+    :hat => [
+      `          @          `,
+      `         / \         `,
+      `        /* *\        `,
+      `       /_____\       `,
+      `      (| o o |)      `,
+      `        \(o)/        `,
+    ]
+    :sculpture => [
+      `                     `,
+      `          ?          `,
+      `     ___________     `,
+      `      |       |      `,
+      `      | $9000 |      `,
+      `     _|_______|_     `,
+    ]
+  }
+}
