@@ -13,7 +13,7 @@ import ./studio { Direction, Spot }
 pub const beat = 125ms
 
 // `tick` is the passing of one beat. The others are the player's.
-pub type Action = tick | trot(Direction) | grab_or_drop
+pub type Action = tick | trot(Direction) | grab_or_drop | bark
 
 pub data Line { time: Duration, remark: Remark }
 
@@ -73,6 +73,7 @@ pub fn Broadcast.apply(edit self, action: Action) {
     }
     :trot(direction) => @puppy.trot(direction)
     :grab_or_drop => @grab_or_drop()
+    :bark => @bark()
   }
 
   @catch_thief()
@@ -88,6 +89,14 @@ fn Broadcast.grab_or_drop(edit self) {
   } else if @stock.within_reach(@puppy.spot) is some(prop) and @is_safe_to_grab(prop) {
     @stock.grab(@puppy.spot)
   }
+}
+
+fn Broadcast.bark(edit self) {
+  if not @puppy.can_bark() { return }
+
+  @puppy.bark()
+  event = @presenter.hear_bark(@puppy.spot)
+  @narrate(event, @plan())
 }
 
 fn Broadcast.catch_thief(edit self) {

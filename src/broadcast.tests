@@ -36,6 +36,24 @@ test "a puppy that's caught on the air loses its prop, and has to sit for a whil
   expect show.puppy.spot != shelf
 }
 
+test "a bark turns her toward the puppy, and needs an excuse" {
+  var show = Broadcast(1)
+  show.apply(:bark)
+  expect show.presenter.facing == :left and show.excuses().size == 1
+}
+
+test "barking without a break slows the show, but can't stop it" {
+  var quiet = Broadcast(1), noisy = Broadcast(1)
+  player.watch_to_the_end(edit quiet)
+  while not noisy.is_over() {
+    noisy.apply(:bark)
+    noisy.apply(:tick)
+    expect noisy.time < quiet.time * 2
+  }
+
+  expect noisy.time > quiet.time
+}
+
 fn dog_beds_in_20_episodes(loot: [Prop]) -> Int {
   var wins = 0
   for seed in 0..20 {

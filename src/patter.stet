@@ -24,6 +24,7 @@ pub fn about(event: Event, plan: Plan, turn: Size) -> Remark {
     :turned_up(prop) =>
       excuse("And the {prop.title} is back, after a rest. Always rest your {prop.title}.")
     :rescued(prop) => excuse(puppy_on_the_air(prop, turn))
+    :heard_bark => excuse(covering_a_bark(turn))
     :finished => signing_off(plan.project)
   }
 }
@@ -90,6 +91,19 @@ fn puppy_on_the_air(prop: Prop, turn: Size) -> Text {
       "That's our safety inspector, testing the {prop.title}. It has passed.",
       "The {prop.title} is going back on its shelf after its walk.",
       "And that's how NOT to carry your {prop.title}. Thank you, both.",
+    ],
+    turn,
+  )
+}
+
+fn covering_a_bark(turn: Size) -> Text {
+  one_of(
+    [
+      "That's just the pipes. It's an old building.",
+      "Woof! That was me. I get so excited about cardboard.",
+      "Bless you, camera two.",
+      "That noise means that it's setting nicely.",
+      "Rough? Yes, it is a little rough at this stage.",
     ],
     turn,
   )

@@ -12,6 +12,7 @@ const step_beats = 4
 const pick_up_beats = 12
 const attach_beats = 40
 const fluster_beats = 40
+const startle_beats = 24
 
 // Something that she has to say a few words about.
 pub type Event =
@@ -22,6 +23,7 @@ pub type Event =
   | found_moved(Prop)
   | turned_up(Prop)
   | rescued(Prop)
+  | heard_bark
   | finished
 
 pub type Presenter {
@@ -67,6 +69,13 @@ pub fn Presenter.glance(edit self, stock: Stock, puppy: Spot) -> Event? {
 pub fn Presenter.hear_of_rescue(edit self, prop: Prop, shelf: Spot) -> Event {
   @mind.find(prop, shelf)
   :rescued(prop)
+}
+
+// She stops, and turns toward the noise.
+pub fn Presenter.hear_bark(edit self, from: Spot) -> Event {
+  @facing = @spot.direction_of(from)
+  @busy_beats += startle_beats
+  :heard_bark
 }
 
 // Gets on with the model for one beat.

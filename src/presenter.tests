@@ -60,6 +60,15 @@ test "she sees a theft in front of her, but not behind her back or far away" {
   expect her.mind.plan.cast.has(:glue)
 }
 
+test "a bark turns her around, so that she sees what the puppy has" {
+  var (her, shelves) = opening()
+  behind = Spot { x: 13, y: 2 }
+  shelves.grab(shelves.homes[Int(Prop.glue)])
+  _ = her.hear_bark(behind)
+  expect not her.mind.misses(:glue)
+  expect her.glance(shelves, behind) == :saw_taken(:glue)
+}
+
 test "a prop that's on the model takes a part in the next plan" {
   var (her, shelves) = opening()
   for prop in [Prop.glue, :tape, :honey] { move(edit shelves, prop, den) }

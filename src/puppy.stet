@@ -2,6 +2,7 @@
 import ./studio { Direction, Spot }
 
 const disgrace_beats = 20
+const beats_between_barks = 80
 
 pub type Puppy {
   pub readonly spot: Spot = Spot { x: 3, y: 12 },
@@ -9,6 +10,7 @@ pub type Puppy {
   // A step that was asked for too soon, which is taken in the next beat.
   pending: Direction? = none,
   sitting_beats: Size = 0,
+  hoarse_beats: Size = 0,
 }
 
 pub fn Puppy.new() -> Puppy { Puppy {} }
@@ -28,8 +30,15 @@ pub fn Puppy.trot(edit self, direction: Direction) {
   }
 }
 
+pub fn Puppy.can_bark(self) -> Bool { @hoarse_beats == 0 and not @is_in_disgrace() }
+
+pub fn Puppy.bark(edit self) { @hoarse_beats = beats_between_barks }
+
+pub fn Puppy.has_just_barked(self) -> Bool { @hoarse_beats > beats_between_barks - 8 }
+
 pub fn Puppy.tick(edit self) {
   @has_stepped = false
+  if @hoarse_beats > 0 { @hoarse_beats -= 1 }
   if @sitting_beats > 0 { @sitting_beats -= 1 }
   if @pending.take() is some(direction) { @trot(direction) }
 }

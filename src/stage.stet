@@ -67,6 +67,14 @@ pub fn draw(edit frame: Frame, show: Broadcast) {
   draw_carried(edit frame, show, show.puppy.spot, show.stock.carried)
   draw_icon(edit frame, show, her.spot, presenter_icon)
   draw_icon(edit frame, show, show.puppy.spot, puppy_icon)
+  if show.puppy.has_just_barked() { draw_bark(edit frame, show.puppy.spot) }
+}
+
+fn draw_bark(edit frame: Frame, puppy: Spot) {
+  word = "WOOF"
+  frame.put((puppy.x * 2 - 1).clamp(0, columns - word.size), puppy.y - 1, word, Style {
+    reverse: true,
+  })
 }
 
 // A prop is drawn beside whoever has it, on the first side that has room.

@@ -59,6 +59,15 @@ pub fn Spot.is_in_den_with(self, other: Spot) -> Bool {
 // Counts a diagonal as one step.
 pub fn Spot.distance(self, other: Spot) -> Int { max((@x - other.x).abs(), (@y - other.y).abs()) }
 
+pub fn Spot.direction_of(self, other: Spot) -> Direction {
+  (dx, dy) = (other.x - @x, other.y - @y)
+  if dx.abs() > dy.abs() {
+    return if dx < 0 { :left } else { :right }
+  }
+
+  if dy < 0 { :up } else { :down }
+}
+
 // Returns none if a wall or furniture is in the way.
 pub fn Spot.step(self, direction: Direction) -> Spot? {
   next = Spot { x: try Column.of(@x + direction.dx), y: try Row.of(@y + direction.dy) }

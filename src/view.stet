@@ -49,6 +49,7 @@ fn on_the_air(edit app: App) {
   }
 
   if ui.is_pressed(:char(' ')) { app.show.apply(:grab_or_drop) }
+  if ui.is_pressed(:char('b')) { app.show.apply(:bark) }
   if ui.is_pressed(:char('c')) { app.scene = :book }
   if ui.every("beat", broadcast.beat) { app.show.apply(:tick) }
 
@@ -60,7 +61,8 @@ fn on_the_air(edit app: App) {
 
   ui.label("{stage.puppy_icon} {advice(app.show)}", style: Style { color: :yellow })
   subtitles(app.show)
-  key_hints("arrows trot   space grab or drop   c craft book (pause)   q quit")
+  bark_hint = if app.show.puppy.can_bark() { "b bark" } else { "(pant)" }
+  key_hints("arrows trot   space grab or drop   {bark_hint}   c craft book (pause)   q quit")
 }
 
 fn craft_book(edit app: App) {

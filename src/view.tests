@@ -101,3 +101,10 @@ test "the show ends with the object and the transcript, and n starts another" {
   expect screen.press("\x1b[F").contains("one dog bed, exactly as promised")
   expect screen.press("n").contains("ON AIR 0:00") and screen.app.episode == 2
 }
+
+test "b barks" {
+  var screen = live_screen()
+  expect screen.press("b").contains("WOOF")
+  screen.wait(8)
+  expect not screen.press("b").contains("WOOF")
+}
