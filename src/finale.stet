@@ -59,7 +59,7 @@ table verdict(project: Project) -> Str {
   :sculpture  => "It wins a major prize. You sleep on the floor, having hidden far too much."
 }
 
-fn picture(project: Project) -> [Str; 6] {
+pub fn picture(project: Project) -> [Str; 6] {
   match project {
     :castle => [
       `          |>         `,

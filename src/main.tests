@@ -13,7 +13,7 @@ with Env = FakeEnv.new(),
 test "q quits, and the terminal is put back" {
   // If the q were lost, the program would rightly keep running.
   run_as_written()
-  Stdin.after(1s, "w")
+  Stdin.after(1s, " ")
   Stdin.after(2s, "q")
   expect main() == 0 and Terminal.mode is :normal
   expect Stdout.out.contains("PUPPY")
@@ -22,6 +22,7 @@ test "q quits, and the terminal is put back" {
 test "a finished episode is left in the terminal, and an unfinished one isn't" {
   run_as_written()
   (quit_after, is_over) = each((5s, false), (3m, true))
+  Stdin.after(1s, " ")
   Stdin.after(quit_after, "q")
   expect main() == 0
   expect Stdout.out.ends_with("HER EXCUSES\nShe didn't need any. What a good dog.\n") == is_over

@@ -10,8 +10,8 @@ import ./studio { Direction }
 const min_columns = 80
 const min_rows = 24
 
-pub type Scene = studio | book
-pub data App { episode: Int, show: Broadcast, scene: Scene = :studio }
+pub type Scene = titles | studio | book
+pub data App { episode: Int, show: Broadcast, scene: Scene = :titles }
 
 pub fn App.new(episode: Int) -> App { App { episode, show: Broadcast(episode) } }
 
@@ -31,6 +31,7 @@ pub fn draw(edit app: App) {
     } else {
       match app.scene {
         _ if app.show.is_over() => closing_credits(edit app)
+        :titles => opening_titles(edit app)
         :studio => on_the_air(edit app)
         :book => craft_book(edit app)
       }
@@ -38,6 +39,43 @@ pub fn draw(edit app: App) {
   })
 
   if ui.is_pressed(:char('q')) { ui.quit() }
+}
+
+const premise = """
+  👩 is about to make a model castle on live television.
+  🐶 is you. You would prefer a dog bed.
+
+  Carry her props off to a den (~~). When she misses one, she'll use another
+  of the same shape or stickiness. When she runs out of those, she'll make
+  the next project in her craft book, and say that she meant to.
+
+  Doom every project above the dog bed, but leave her enough to make it.
+
+    //  is the live shot. If you carry a prop into it, you lose the prop.
+    --  is about to go live. Run, or drop it and look innocent.
+    ··  is what she can see. If she sees a theft, she replans at once.
+        If she doesn't, she wastes time looking. A bark stalls her too.
+
+  If you take too much, drop it where she'll see it.
+  """
+
+fn opening_titles(edit app: App) {
+  if ui.is_pressed(:char(' ')) or ui.is_pressed(:enter) { app.scene = :studio }
+  if ui.is_pressed(:char('c')) { app.scene = :book }
+
+  banner("EPISODE {app.episode}")
+  ui.column(height: :fill, padding: (2, 0), () => {
+    ui.row(gap: 6, padding: (8, 0), () => {
+      ui.text(finale.picture(:castle).join("\n"))
+      ui.text("\n\n\nor...")
+      ui.text(finale.picture(:dog_bed).join("\n"), style: Style { color: :yellow })
+    })
+
+    ui.label("")
+    ui.text(premise)
+  })
+
+  key_hints("space go on the air   c craft book   q quit")
 }
 
 // The show's clock runs only while this is drawn.
@@ -81,7 +119,7 @@ fn closing_credits(edit app: App) {
   })
 
   key_hints("arrows scroll   n next episode   q quit, and keep the transcript")
-  if ui.is_pressed(:char('n')) { app = App(app.episode + 1) }
+  if ui.is_pressed(:char('n')) { app = App { ..App(app.episode + 1), scene: :studio } }
 }
 
 fn banner(title: Str) {

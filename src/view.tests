@@ -22,8 +22,29 @@ fn Screen.wait(edit self, beats: Int) {
 
 fn live_screen() -> Screen {
   var screen = Screen()
-  _ = screen.press()
+  _ = screen.press(" ")
   screen
+}
+
+test "the show doesn't start until the player is ready" {
+  var screen = Screen()
+  screen.wait(80)
+  expect screen.press().contains("drop it where she'll see it.")
+  expect screen.press(each(" ", "\r")).contains("ON AIR 0:00")
+}
+
+test "any keys can be pressed on a screen of any size" (columns: u8, rows: u8, choices: List<u8>) {
+  var screen = Screen()
+  screen.session.resize((Int(columns), Int(rows)))
+  _ = screen.press()
+  for choice in choices {
+    events = screen.session.active_events()
+    screen.session.send_event(events[choice % events.size])
+    screen.wait(1)
+  }
+
+  _ = screen.press("q")
+  expect screen.session.has_quit()
 }
 
 test "the studio shows every prop with its name, the live camera and her greeting" {

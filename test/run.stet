@@ -29,7 +29,9 @@ fn main() {
   :started(child) = exec.start(program, options) else panic("it didn't start")
   terminal = Exec.stream(child, :input) else panic("it has no terminal")
   var screen = tui.Pane.new(80, 24, 0)
-  wait_for(terminal, edit screen, "model castle")
+  wait_for(terminal, edit screen, "You would prefer a dog bed.")
+  terminal.add(" b".bytes)
+  wait_for(terminal, edit screen, "(pant)")
   wait_for(terminal, edit screen, "🎥 next")
   terminal.add("q".bytes)
 
