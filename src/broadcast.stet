@@ -32,6 +32,8 @@ pub type Broadcast {
   // Varies her wording from one episode to the next.
   first_turn: u8,
 }
+  // No prop vanishes, and one that she has used can't also be lying around or in the puppy's mouth.
+  claim every prop: Prop { @stock.has(prop) != @presenter.mind.picked_up.has(prop) }
 
 pub fn Broadcast.new(seed: Int) -> Broadcast {
   var rng = random.new(seed)
@@ -63,11 +65,34 @@ pub fn Broadcast.is_safe_to_grab(self, prop: Prop) -> Bool {
 }
 
 pub fn Broadcast.apply(edit self, action: Action) {
+  // She misses a prop only if it's really gone, and she has looked for it or seen it taken.
+  claim every prop: Prop {
+    if @presenter.mind.misses(prop) and not (old @presenter).mind.misses(prop) {
+      (@stock.is_stolen(prop) and (old @presenter).is_looking_for(prop))
+        or (@stock.carried == prop and @presenter.sees(@puppy.spot))
+    }
+  }
+
+  // While the show is on, the puppy never keeps a prop in the live shot, and she never overlooks a
+  // theft that's in her sight.
+  claim if not @is_over() and @stock.carried is some(prop) {
+    not @is_in_shot(@puppy.spot)
+      and (@presenter.mind.misses(prop) or not @presenter.sees(@puppy.spot))
+  }
+
+  // The viewers never see a prop being snatched.
+  claim if @stock.carried is some(prop) and (old @stock).spot_of(prop) is some(spot) {
+    not @is_in_shot(spot)
+  }
+
   if @is_over() { return }
 
   match action {
     :tick => {
       @time += beat
+      @let_her_work()
+      if @is_over() { return }
+
       @director.tick(@presenter.spot)
       @puppy.tick()
     }
@@ -76,9 +101,9 @@ pub fn Broadcast.apply(edit self, action: Action) {
     :bark => @bark()
   }
 
+  // These come last, so that they judge the same scene that the player is about to see.
   @catch_thief()
   @let_her_glance()
-  if action == :tick { @let_her_work() }
 }
 
 fn Broadcast.grab_or_drop(edit self) {
@@ -100,6 +125,8 @@ fn Broadcast.bark(edit self) {
 }
 
 fn Broadcast.catch_thief(edit self) {
+  proved require not @is_over()
+
   prop = @stock.carried else return
   if not @is_in_shot(@puppy.spot) { return }
 
@@ -111,11 +138,15 @@ fn Broadcast.catch_thief(edit self) {
 }
 
 fn Broadcast.let_her_glance(edit self) {
+  proved require not @is_over()
+
   before = @plan()
   if @presenter.glance(@stock, @puppy.spot) is some(event) { @narrate(event, before) }
 }
 
 fn Broadcast.let_her_work(edit self) {
+  proved require not @is_over()
+
   before = @plan()
   if @presenter.work(edit @stock) is some(event) { @narrate(event, before) }
 }

@@ -85,7 +85,7 @@ fn checked_apply(edit show: Broadcast, action: Action) {
     if her.mind.misses(prop) and not was.misses(prop) {
       expect show.stock.is_stolen(prop)
       expect was.errand() == (prop, her.spot)
-        or (show.stock.carried == prop and her.spot.distance(show.puppy.spot) <= 5)
+        or (show.stock.carried == prop and her.spot.distance(show.puppy.spot) <= 4)
     }
   }
 

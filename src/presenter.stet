@@ -36,6 +36,18 @@ pub type Presenter {
   pub readonly has_finished: Bool = false,
   busy_beats: Size = greeting_beats,
 }
+  // No prop goes on the model twice.
+  claim every prop in @model {
+    @model.count(other => other == prop) == 1 and @holding != prop
+  }
+  claim every prop: Prop {
+    @mind.picked_up.has(prop) == (@model.has(prop) or @holding == prop)
+  }
+
+  // The finished object really has all of its parts.
+  claim if @has_finished {
+    every prop in @mind.plan.cast { @model.has(prop) }
+  }
 
 pub fn Presenter.new(layout: Layout) -> Presenter { Presenter { mind: Mind(layout) } }
 
@@ -48,8 +60,15 @@ pub fn Presenter.sees(self, other: Spot) -> Bool {
   not other.is_hidden() and (@spot.distance(other) <= 1 or aside <= ahead <= sight_range)
 }
 
+// She needs this prop next, and has gone to where she expects it.
+pub spec fn Presenter.is_looking_for(self, prop: Prop) -> Bool {
+  @holding is none and @mind.errand() == (prop, @spot)
+}
+
 // Takes in one thing in her sight that isn't as she believed, if there is one.
 pub fn Presenter.glance(edit self, stock: Stock, puppy: Spot) -> Event? {
+  proved require not @has_finished
+
   if stock.carried is some(prop) and @sees(puppy) and not @mind.misses(prop) {
     @mind.lose(prop)
     return :saw_taken(prop)
@@ -67,6 +86,8 @@ pub fn Presenter.glance(edit self, stock: Stock, puppy: Spot) -> Event? {
 
 // The floor manager has taken this prop from the puppy, and shows her where he's putting it.
 pub fn Presenter.hear_of_rescue(edit self, prop: Prop, shelf: Spot) -> Event {
+  proved require not @has_finished
+
   @mind.find(prop, shelf)
   :rescued(prop)
 }
@@ -80,6 +101,8 @@ pub fn Presenter.hear_bark(edit self, from: Spot) -> Event {
 
 // Gets on with the model for one beat.
 pub fn Presenter.work(edit self, edit stock: Stock) -> Event? {
+  proved require not @has_finished
+
   if @busy_beats > 0 {
     @busy_beats -= 1
     return none
@@ -115,6 +138,7 @@ fn Presenter.walk_toward(edit self, goal: Spot) {
 
 // If the prop isn't where she left it, she looks around the whole set before she gives up on it.
 fn Presenter.look_for(edit self, wanted: Prop, edit stock: Stock) -> Event {
+  proved require not @has_finished and @holding is none
   proved require not @mind.picked_up.has(wanted)
 
   spot = stock.in_the_open(wanted) else {

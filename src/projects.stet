@@ -20,7 +20,16 @@ pub fn Project.is_closer_than(self, other: Project) -> Bool { Int(self) < Int(ot
 // it.
 pub data Part { name: Text, ideal: Prop, quality: Quality }
 
-pub fn Part.accepts(self, prop: Prop) -> Bool { prop.is_like(@ideal, @quality) }
+pub fn Part.accepts(self, prop: Prop) -> Bool {
+  claim if @quality == :shape { result == (prop.shape == @ideal.shape) }
+
+  // Nothing dry is ever trusted to hold a model together.
+  claim if result and @quality == :stickiness {
+    prop.stickiness > 0 and @ideal.stickiness - 1 <= prop.stickiness <= @ideal.stickiness + 1
+  }
+
+  prop.is_like(@ideal, @quality)
+}
 
 fn shaped(name: Str, ideal: Prop) -> Part { Part { name, ideal, quality: :shape } }
 fn sticky(name: Str, ideal: Prop) -> Part { Part { name, ideal, quality: :stickiness } }

@@ -30,9 +30,6 @@ expect Prop.all.size == count
 pub type Quality = shape | stickiness
 
 pub fn Prop.is_like(self, other: Prop, quality: Quality) -> Bool {
-  // Nothing dry is ever trusted to hold a model together.
-  claim if result and quality == :stickiness { @stickiness > 0 }
-
   match quality {
     :shape => @shape == other.shape
     :stickiness => @stickiness > 0 and (@stickiness - other.stickiness).abs() <= 1
