@@ -29,6 +29,7 @@ fn casts(parts: [Part], available: [Prop]) -> List<List<Prop>> {
   var found = List<List<Prop>>()
   starts = casts(parts[..last], available)
   for done, start in starts {
+    // Nothing is overlooked: each cast that extends an earlier start has been found.
     invariant every cast: List<Prop> {
       if is_cast(cast, parts, available) and starts[..done].has(cast[..last]) { found.has(cast) }
     }
