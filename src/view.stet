@@ -9,9 +9,10 @@ import ./studio { Direction }
 
 const min_columns = 80
 const min_rows = 24
+const fast_forward = 4
 
 pub type Scene = titles | studio | book
-pub data App { episode: Int, show: Broadcast, scene: Scene = :titles }
+pub data App { episode: Int, show: Broadcast, scene: Scene = :titles, is_fast: Bool = false }
 
 pub fn App.new(episode: Int) -> App { App { episode, show: Broadcast(episode) } }
 
@@ -89,9 +90,12 @@ fn on_the_air(edit app: App) {
   if ui.is_pressed(:char(' ')) { app.show.apply(:grab_or_drop) }
   if ui.is_pressed(:char('b')) { app.show.apply(:bark) }
   if ui.is_pressed(:char('c')) { app.scene = :book }
-  if ui.every("beat", broadcast.beat) { app.show.apply(:tick) }
+  if ui.is_pressed(:char('f')) { app.is_fast = not app.is_fast }
 
-  banner("ON AIR {broadcast.timestamp(app.show.time)}")
+  period = if app.is_fast { broadcast.beat / fast_forward } else { broadcast.beat }
+  if ui.every("beat", period) { app.show.apply(:tick) }
+
+  banner("{if app.is_fast { ">> FAST" } else { "ON AIR" }} {broadcast.timestamp(app.show.time)}")
   ui.row(height: :fixed(stage.rows), gap: 1, () => {
     ui.canvas(width: :fixed(stage.columns), (edit frame) => stage.draw(edit frame, app.show))
     book.summary(app.show)
@@ -100,7 +104,7 @@ fn on_the_air(edit app: App) {
   ui.label("{stage.puppy_icon} {advice(app.show)}", style: Style { color: :yellow })
   subtitles(app.show)
   bark_hint = if app.show.puppy.can_bark() { "b bark" } else { "(pant)" }
-  key_hints("arrows trot   space grab or drop   {bark_hint}   c craft book (pause)   q quit")
+  key_hints("arrows trot  space grab/drop  {bark_hint}  c craft book (pause)  f fast  q quit")
 }
 
 fn craft_book(edit app: App) {

@@ -129,3 +129,15 @@ test "b barks" {
   screen.wait(8)
   expect not screen.press("b").contains("WOOF")
 }
+
+test "f runs the show four times as fast, until it's pressed again" {
+  var screen = live_screen()
+  _ = screen.press("f")
+  for _ in 0..32 {
+    screen.session.advance(broadcast.beat / 4)
+    _ = screen.press()
+  }
+
+  expect screen.press().contains(">> FAST 0:04")
+  expect screen.press("f").contains("ON AIR 0:04")
+}
