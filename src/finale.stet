@@ -1,7 +1,11 @@
 // How an episode ends: her finished object, and the transcript of her excuses.
-import ./broadcast { Broadcast }
+import unicode/wrapping
+import ./broadcast { Broadcast, Line }
 import ./patter
 import ./projects { Project }
+
+// With its margins and scrollbar, this fills the smallest screen.
+const report_columns = 74
 
 // This is plain text, so that it can be both shown and left in the terminal afterward.
 pub fn report(show: Broadcast) -> List<Text> {
@@ -9,16 +13,27 @@ pub fn report(show: Broadcast) -> List<Text> {
   var lines: List<Text> = ["TODAY SHE MADE A {project.title.upper_ascii()}", ""]
   lines.append(beside(picture(project), materials(show)))
   lines.push("")
-  if leftovers(show) is some(sentence) { lines.push(sentence) }
+  if leftovers(show) is some(sentence) { lines.append(wrapped(sentence, report_columns)) }
 
   lines.append([verdict(project), "", "HER EXCUSES"])
   excuses = show.excuses()
   if excuses.is_empty() { lines.push("She didn't need any. What a good dog.") }
-  for line in excuses {
-    lines.push("{broadcast.timestamp(line.time)}  {line.remark.text}")
-  }
+  for line in excuses { lines.append(transcribed(line)) }
 
   lines
+}
+
+fn wrapped(text: Str, columns: Int) -> List<Text> {
+  wrapping.at_spaces(text, F64(columns), word => F64(word.char_count()))
+}
+
+fn transcribed(line: Line) -> List<Text> {
+  stamp = "{broadcast.timestamp(line.time)}  "
+  rows = wrapped(line.remark.text, report_columns - stamp.size)
+  List.filled_by(
+    rows.size,
+    at => "{if at == 0 { stamp } else { " ".repeat(stamp.size) }}{rows[at]}",
+  )
 }
 
 fn materials(show: Broadcast) -> List<Text> {

@@ -30,7 +30,8 @@ test "the transcript has every excuse in order, and no other chatter" (
   loot: List<Prop>,
 ) {
   show = episode_without(loot, seed)
-  text = report(show).join("\n")
+  expect report(show).all(row => row.size <= 74)
+  text = report(show).map(row => row.trim()).join(" ")
   var rest: Str = text
   for line in show.lines {
     if line.remark.is_excuse {
