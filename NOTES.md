@@ -16,3 +16,17 @@
 5. The puppy never gets away with carrying a prop in the live camera's shot.
 6. Whatever has been stolen, once the puppy leaves her alone the show ends, with a finished object
    and every excuse that she made.
+
+## Other rules
+- The puppy carries one prop at a time, and takes at most eight steps in a second of the show.
+- A puppy that's caught on camera with a prop sits for 2.5 seconds. The prop goes back on its
+  shelf, and the presenter is told so. With an empty mouth it may go anywhere.
+- She sees four steps ahead in a wedge, over any furniture, and one step all around. Nobody sees
+  into a den. Seeing the puppy carry a prop counts as seeing it taken.
+- Walking past an empty shelf tells her nothing. When she goes there for its prop, she looks around
+  the whole set, and finds it if it's lying anywhere outside a den.
+- A prop that she has given up on counts again once it's lying in her sight.
+- Among the ways to make a project, she first uses the most props that she has already picked up,
+  and then the fewest stand-ins. What she has picked up and can't use is decoration.
+- A bark stalls her for three seconds, and the puppy can bark every ten.
+- The show has no time limit. It waits while the book is open or the terminal is too small.
