@@ -1,5 +1,4 @@
 // Where the props really are, whatever the presenter may believe.
-import arrays
 import random
 import ./props { Prop }
 import ./studio { Spot }
@@ -23,7 +22,9 @@ pub type Stock {
   claim if @carried is some(prop) { @spots[Int(prop)] is none }
 
 pub fn Stock.new(homes: Layout) -> Stock {
-  Stock { homes, spots: arrays.map(homes, home => some(home)) }
+  var spots: [Spot?; props.count] = [none; props.count]
+  for at, home in homes { spots[at] = home }
+  Stock { homes, spots }
 }
 
 // Returns none if the presenter or the puppy has it.
