@@ -51,9 +51,28 @@ pub type Presenter {
 
 pub fn Presenter.new(layout: Layout) -> Presenter { Presenter { mind: Mind(layout) } }
 
+// The shape of her sight, as NOTES.md gives it, for a spot that's this far to the right of her and
+// below her. It shares nothing with `sees`, so that one slip can't change both.
+pub spec fn is_in_view(facing: Direction, right: Int, below: Int) -> Bool {
+  is_in_wedge = match facing {
+    :up => -4 <= below and below <= right <= -below
+    :down => below <= 4 and -below <= right <= below
+    :left => -4 <= right and right <= below <= -right
+    :right => right <= 4 and -right <= below <= right
+  }
+
+  is_in_wedge or (-1 <= right <= 1 and -1 <= below <= 1)
+}
+
 // She sees a wedge in front of her and whatever is at her feet. She's tall enough to see over the
 // furniture.
 pub fn Presenter.sees(self, other: Spot) -> Bool {
+  claim if other.tile() == :den {
+    not result
+  } else {
+    result == is_in_view(@facing, other.x - @spot.x, other.y - @spot.y)
+  }
+
   (dx, dy) = (other.x - @spot.x, other.y - @spot.y)
   ahead = dx * @facing.dx + dy * @facing.dy
   aside = (dx * @facing.dy + dy * @facing.dx).abs()

@@ -46,6 +46,45 @@ test "a prop that's left in the open is found" {
   expect events[..2] == [:found_moved(:carton), :picked_up(:carton)]
 }
 
+// Draws the eleven by eleven spots around her. She's the @, and sees each o.
+fn sight_map(spot: Spot, facing: Direction) -> List<Text> {
+  her = Presenter { mind: opening().0.mind, spot, facing }
+  studio.spots.filter(other => spot.distance(other) <= 5).chunks(11).map(row => {
+    row
+      .map(other => if not her.sees(other) { "." } else if other == spot { "@" } else { "o" })
+      .join("")
+  })
+}
+
+test "she sees a wedge of four steps, over the table and a shelf, and one step all around" {
+  expect sight_map(studio.workplace, :down) == [
+    "...........",
+    "...........",
+    "...........",
+    "...........",
+    "....ooo....",
+    "....o@o....",
+    "....ooo....",
+    "...ooooo...",
+    "..ooooooo..",
+    ".ooooooooo.",
+    "...........",
+  ]
+}
+
+test "her sight stops at the edge of a den" {
+  expect sight_map(Spot { x: 5, y: 11 }, :left) == [
+    "...........",
+    ".o.........",
+    ".oo........",
+    ".ooo.......",
+    ".oooooo....",
+    ".oooo@o....",
+    "....ooo....",
+    "...........",
+  ]
+}
+
 test "she sees a theft in front of her, but not behind her back or far away" {
   var (her, shelves) = opening()
   shelves.grab(shelves.homes[Int(Prop.glue)])
