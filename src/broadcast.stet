@@ -35,6 +35,18 @@ pub type Broadcast {
   // No prop vanishes, and one that she has used can't also be lying around or in the puppy's mouth.
   claim every prop: Prop { @stock.has(prop) != @presenter.mind.picked_up.has(prop) }
 
+  // Once she has picked a prop up, it stays hers, and the puppy can never get at it.
+  claim every method {
+    every prop in (old self).presenter.mind.picked_up {
+      (@presenter.holding == prop or @presenter.model.has(prop))
+        and @stock.carried != prop
+        and @stock.spot_of(prop) is none
+    }
+  }
+
+  // Nothing comes off the model.
+  claim every method { (old self).presenter.model.is_prefix_of(@presenter.model) }
+
 pub fn Broadcast.new(seed: Int) -> Broadcast {
   var rng = random.new(seed)
   layout = stock.shuffled_layout(edit rng)

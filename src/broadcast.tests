@@ -36,6 +36,21 @@ test "a puppy that's caught on the air loses its prop, and has to sit for a whil
   expect show.puppy.spot != shelf
 }
 
+test "a puppy at her heels can't take what she has picked up, or what's on the model" (seed: Int) {
+  var show = Broadcast(seed)
+  while not show.is_over() {
+    if show.puppy.spot.way_to(show.presenter.spot) is some((direction, _)) {
+      show.apply(:trot(direction))
+    }
+
+    if show.stock.within_reach(show.puppy.spot) is none { show.apply(:grab_or_drop) }
+    expect show.stock.carried is none
+    show.apply(:tick)
+  }
+
+  expect show.presenter.model == [:carton, :tube, :roll, :cloth, :glue]
+}
+
 test "a bark turns her toward the puppy, and needs an excuse" {
   var show = Broadcast(1)
   show.apply(:bark)

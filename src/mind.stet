@@ -20,6 +20,9 @@ pub type Mind {
   // No prop is picked up twice.
   claim every prop in @picked_up { @picked_up.count(other => other == prop) == 1 }
 
+  // What she has picked up counts as available to every later plan.
+  claim every prop in @picked_up { @available.has(prop) }
+
 pub fn Mind.new(layout: Layout) -> Mind {
   claim every prop: Prop { not result.misses(prop) }
 
@@ -40,12 +43,14 @@ pub fn Mind.errand(self) -> (Prop, Spot)? {
 }
 
 pub fn Mind.pick_up(edit self, prop: Prop) {
-  proved require not @picked_up.has(prop)
+  proved require @available.has(prop) and not @picked_up.has(prop)
 
   @picked_up.push(prop)
 }
 
 pub fn Mind.lose(edit self, lost: Prop) {
+  proved require not @picked_up.has(lost)
+
   claim every prop: Prop { @misses(prop) == ((old self).misses(prop) or prop == lost) }
 
   @available.retain(prop => prop != lost)

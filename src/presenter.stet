@@ -87,6 +87,7 @@ pub spec fn Presenter.is_looking_for(self, prop: Prop) -> Bool {
 // Takes in one thing in her sight that isn't as she believed, if there is one.
 pub fn Presenter.glance(edit self, stock: Stock, puppy: Spot) -> Event? {
   proved require not @has_finished
+  proved require if stock.carried is some(prop) { not @mind.picked_up.has(prop) }
 
   if stock.carried is some(prop) and @sees(puppy) and not @mind.misses(prop) {
     @mind.lose(prop)
@@ -158,7 +159,7 @@ fn Presenter.walk_toward(edit self, goal: Spot) {
 // If the prop isn't where she left it, she looks around the whole set before she gives up on it.
 fn Presenter.look_for(edit self, wanted: Prop, edit stock: Stock) -> Event {
   proved require not @has_finished and @holding is none
-  proved require not @mind.picked_up.has(wanted)
+  proved require @mind.available.has(wanted) and not @mind.picked_up.has(wanted)
 
   spot = stock.in_the_open(wanted) else {
     @mind.lose(wanted)
