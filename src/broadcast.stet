@@ -92,6 +92,13 @@ pub fn Broadcast.apply(edit self, action: Action) {
       and (@presenter.mind.misses(prop) or not @presenter.sees(@puppy.spot))
   }
 
+  // Nor does she overlook a prop that's lying in her sight, even one that she had given up on.
+  claim every prop: Prop {
+    if not @is_over() and @stock.spot_of(prop) is some(spot) and @presenter.sees(spot) {
+      @presenter.mind.expected_spot(prop) == spot
+    }
+  }
+
   // The viewers never see a prop being snatched.
   claim if @stock.carried is some(prop) and (old @stock).spot_of(prop) is some(spot) {
     not @is_in_shot(spot)
@@ -149,11 +156,22 @@ fn Broadcast.catch_thief(edit self) {
   @narrate(event, before)
 }
 
+// She takes in all that's in her sight at once, since her next step may turn her away from it.
 fn Broadcast.let_her_glance(edit self) {
   proved require not @is_over()
 
-  before = @plan()
-  if @presenter.glance(@stock, @puppy.spot) is some(event) { @narrate(event, before) }
+  claim terminates
+  claim @presenter.has_only_glanced(old @presenter, @stock, @puppy.spot)
+  claim every prop: Prop { not @presenter.overlooks(prop, @stock, @puppy.spot) }
+
+  loop {
+    invariant @presenter.has_only_glanced(old @presenter, @stock, @puppy.spot)
+    decreases @presenter.oversights(@stock, @puppy.spot)
+
+    before = copy @presenter.mind.plan
+    event = @presenter.glance(@stock, @puppy.spot) else return
+    @narrate(event, before)
+  }
 }
 
 fn Broadcast.let_her_work(edit self) {

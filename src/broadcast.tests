@@ -51,6 +51,35 @@ test "a puppy at her heels can't take what she has picked up, or what's on the m
   expect show.presenter.model == [:carton, :tube, :roll, :cloth, :glue]
 }
 
+// Moves a prop without the puppy's help, and without any time passing.
+fn Broadcast.place(edit self, prop: Prop, spot: Spot) {
+  @stock.grab(@stock.spot_of(prop) else panic("it isn't lying anywhere"))
+  expect @stock.carried == prop
+  @stock.drop_at(spot)
+}
+
+// Returns an episode in which she has given up on the glue, and so on the castle.
+fn without_glue() -> Broadcast {
+  var show = Broadcast(1)
+  for prop in [Prop.glue, :tape, :honey] { show.place(prop, Spot { x: 0, y: 13 }) }
+  while show.plan().project == :castle { show.apply(:tick) }
+  show
+}
+
+test "a lost prop counts again as soon as she sees it, even in a heap that she only passes" {
+  heap = Spot { x: 8, y: 11 }
+  var show = without_glue()
+  for prop in [Prop.baguette, :shoebox, :ball, :cushion, :glue] { show.place(prop, heap) }
+  while not show.presenter.sees(heap) {
+    expect show.presenter.mind.misses(:glue) and not show.is_over()
+    show.apply(:tick)
+  }
+
+  expect show.presenter.mind.expected_spot(:glue) == heap
+  player.watch_to_the_end(edit show)
+  expect show.plan().project == :castle
+}
+
 test "a bark turns her toward the puppy, and needs an excuse" {
   var show = Broadcast(1)
   show.apply(:bark)

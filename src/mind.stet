@@ -52,6 +52,9 @@ pub fn Mind.lose(edit self, lost: Prop) {
   proved require not @picked_up.has(lost)
 
   claim every prop: Prop { @misses(prop) == ((old self).misses(prop) or prop == lost) }
+  claim every prop: Prop {
+    @expected_spot(prop) == if prop == lost { none } else { (old self).expected_spot(prop) }
+  }
 
   @available.retain(prop => prop != lost)
   @plan = @plan.revised(@available, @picked_up)
@@ -59,6 +62,10 @@ pub fn Mind.lose(edit self, lost: Prop) {
 
 pub fn Mind.find(edit self, found: Prop, spot: Spot) {
   claim every prop: Prop { @misses(prop) == ((old self).misses(prop) and prop != found) }
+  claim if not @picked_up.has(found) { @expected_spot(found) == spot }
+  claim every prop: Prop {
+    if prop != found { @expected_spot(prop) == (old self).expected_spot(prop) }
+  }
 
   @last_seen[Int(found)] = spot
   if not @available.has(found) {

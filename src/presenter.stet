@@ -84,13 +84,46 @@ pub spec fn Presenter.is_looking_for(self, prop: Prop) -> Bool {
   @holding is none and @mind.errand() == (prop, @spot)
 }
 
+// This prop is in her sight, and isn't as she believes.
+pub spec fn Presenter.overlooks(self, prop: Prop, stock: Stock, puppy: Spot) -> Bool {
+  if stock.carried == prop { return @sees(puppy) and not @mind.misses(prop) }
+  stock.spot_of(prop) is some(spot) and @sees(spot) and @mind.expected_spot(prop) != spot
+}
+
+pub spec fn Presenter.oversights(self, stock: Stock, puppy: Spot) -> Int {
+  Prop.all.count(prop => @overlooks(prop, stock, puppy))
+}
+
+// She's as she was before, except that she may now be right about some props that she overlooked.
+pub spec fn Presenter.has_only_glanced(self, before: Presenter, stock: Stock, puppy: Spot) -> Bool {
+  @spot == before.spot
+    and @facing == before.facing
+    and @busy_beats == before.busy_beats
+    and @holding == before.holding
+    and @model == before.model
+    and @has_finished == before.has_finished
+    and every prop: Prop {
+      @mind.expected_spot(prop) == before.mind.expected_spot(prop)
+        or (before.overlooks(prop, stock, puppy)
+          and @mind.expected_spot(prop) == stock.spot_of(prop))
+    }
+}
+
 // Takes in one thing in her sight that isn't as she believed, if there is one.
 pub fn Presenter.glance(edit self, stock: Stock, puppy: Spot) -> Event? {
   proved require not @has_finished
-  proved require if stock.carried is some(prop) { not @mind.picked_up.has(prop) }
+  proved require every prop: Prop { stock.has(prop) != @mind.picked_up.has(prop) }
+
+  claim @has_only_glanced(old self, stock, puppy)
+  claim if result is none {
+    every prop: Prop { not @overlooks(prop, stock, puppy) }
+  } else {
+    @oversights(stock, puppy) == (old self).oversights(stock, puppy) - 1
+  }
 
   if stock.carried is some(prop) and @sees(puppy) and not @mind.misses(prop) {
     @mind.lose(prop)
+    proof one_oversight_fewer(old self, self, prop, stock, puppy)
     return :saw_taken(prop)
   }
 
@@ -101,7 +134,31 @@ pub fn Presenter.glance(edit self, stock: Stock, puppy: Spot) -> Event? {
 
   was_missing = @mind.misses(prop)
   @mind.find(prop, stock.spot_of(prop) else panic("she has just seen it"))
+  proof one_oversight_fewer(old self, self, prop, stock, puppy)
   if was_missing { :turned_up(prop) } else { :found_moved(prop) }
+}
+
+proof fn one_oversight_fewer(
+  before: Presenter,
+  after: Presenter,
+  noticed: Prop,
+  stock: Stock,
+  puppy: Spot,
+) {
+  require before.overlooks(noticed, stock, puppy)
+  require every prop: Prop {
+    after.overlooks(prop, stock, puppy)
+      == (before.overlooks(prop, stock, puppy) and prop != noticed)
+  }
+
+  claim after.oversights(stock, puppy) == before.oversights(stock, puppy) - 1
+
+  count_differs_at(
+    Prop.all,
+    Int(noticed),
+    prop => before.overlooks(prop, stock, puppy),
+    prop => after.overlooks(prop, stock, puppy),
+  )
 }
 
 // The floor manager has taken this prop from the puppy, and shows her where he's putting it.
