@@ -7,6 +7,7 @@ import ./plans { Plan }
 import ./presenter { Event, Presenter }
 import ./props { Prop }
 import ./puppy { Puppy }
+import ./rules
 import ./stock { Stock }
 import ./studio { Direction, Spot }
 
@@ -103,6 +104,9 @@ pub fn Broadcast.apply(edit self, action: Action) {
   claim if @stock.carried is some(prop) and (old @stock).spot_of(prop) is some(spot) {
     not @is_in_shot(spot)
   }
+
+  claim rules.she_finds_props_fairly(old self, action, self)
+  claim rules.her_search_is_thorough(old self, action, self)
 
   if @is_over() { return }
 

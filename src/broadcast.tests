@@ -80,6 +80,18 @@ test "a lost prop counts again as soon as she sees it, even in a heap that she o
   expect show.plan().project == :castle
 }
 
+test "a lost prop stays lost if it's put back where she never looks" {
+  corner = Spot { x: 26, y: 11 }
+  var show = without_glue()
+  show.place(:glue, corner)
+  while not show.is_over() {
+    show.apply(:tick)
+    expect not show.presenter.sees(corner) and show.presenter.mind.misses(:glue)
+  }
+
+  expect show.plan().project == :ship
+}
+
 test "a bark turns her toward the puppy, and needs an excuse" {
   var show = Broadcast(1)
   show.apply(:bark)

@@ -25,6 +25,7 @@ pub type Mind {
 
 pub fn Mind.new(layout: Layout) -> Mind {
   claim every prop: Prop { not result.misses(prop) }
+  claim every prop: Prop { result.expected_spot(prop) == layout[Int(prop)] }
 
   Mind { last_seen: layout, available: Prop.all, picked_up: [], plan: plans.original() }
 }
@@ -33,11 +34,19 @@ pub fn Mind.misses(self, prop: Prop) -> Bool { not @available.has(prop) }
 
 // Returns where she'd go to fetch this prop, or none if she has it or knows that it's missing.
 pub fn Mind.expected_spot(self, prop: Prop) -> Spot? {
+  claim (result is not none) == (@available.has(prop) and not @picked_up.has(prop))
+
   if @misses(prop) or @picked_up.has(prop) { none } else { @last_seen[Int(prop)] }
 }
 
 // Returns the next prop to fetch and where she expects it, or none if she has all that she needs.
 pub fn Mind.errand(self) -> (Prop, Spot)? {
+  claim if result is some((prop, spot)) {
+    @plan.cast.has(prop) and @expected_spot(prop) == spot
+  } else {
+    every prop in @plan.cast { @picked_up.has(prop) }
+  }
+
   prop = try @plan.cast.first_where(needed => not @picked_up.has(needed))
   (prop, @last_seen[Int(prop)])
 }

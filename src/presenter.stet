@@ -79,9 +79,9 @@ pub fn Presenter.sees(self, other: Spot) -> Bool {
   not other.is_hidden() and (@spot.distance(other) <= 1 or aside <= ahead <= sight_range)
 }
 
-// She needs this prop next, and has gone to where she expects it.
+// She needs this prop next, has gone to where she expects it, and isn't busy.
 pub spec fn Presenter.is_looking_for(self, prop: Prop) -> Bool {
-  @holding is none and @mind.errand() == (prop, @spot)
+  @busy_beats == 0 and @holding is none and @mind.errand() == (prop, @spot)
 }
 
 // This prop is in her sight, and isn't as she believes.
@@ -179,6 +179,21 @@ pub fn Presenter.hear_bark(edit self, from: Spot) -> Event {
 // Gets on with the model for one beat.
 pub fn Presenter.work(edit self, edit stock: Stock) -> Event? {
   proved require not @has_finished
+
+  // She neither learns about a prop nor touches it, unless it's the one that she's looking for.
+  claim every prop: Prop {
+    if not (old self).is_looking_for(prop) {
+      @mind.expected_spot(prop) == (old @mind).expected_spot(prop)
+        and @mind.picked_up.has(prop) == (old @mind).picked_up.has(prop)
+        and stock.spot_of(prop) == (old stock).spot_of(prop)
+    } else if (old stock).in_the_open(prop) == @spot {
+      @holding == prop and stock.spot_of(prop) is none
+    } else {
+      @mind.expected_spot(prop) == stock.in_the_open(prop)
+        and not @mind.picked_up.has(prop)
+        and stock.spot_of(prop) == (old stock).spot_of(prop)
+    }
+  }
 
   if @busy_beats > 0 {
     @busy_beats -= 1

@@ -38,7 +38,11 @@ pub fn Stock.in_the_open(self, prop: Prop) -> Spot? {
   if spot.is_hidden() { none } else { spot }
 }
 
-pub fn Stock.is_stolen(self, prop: Prop) -> Bool { @has(prop) and @in_the_open(prop) is none }
+pub fn Stock.is_stolen(self, prop: Prop) -> Bool {
+  claim result == (@carried == prop or (@spot_of(prop) is some(spot) and spot.tile() == :den))
+
+  @has(prop) and @in_the_open(prop) is none
+}
 
 // Returns the prop on this spot, or else one that's next to it.
 pub fn Stock.within_reach(self, from: Spot) -> Prop? {
