@@ -98,6 +98,26 @@ test "a bark turns her toward the puppy, and needs an excuse" {
   expect show.presenter.facing == :left and show.excuses().size == 1
 }
 
+test "a bark makes the show three seconds longer, whatever she's doing" (seed: Int, beats: u8) {
+  var quiet = Broadcast(seed)
+  for _ in 0..beats { quiet.apply(:tick) }
+  var noisy = copy quiet
+  noisy.apply(:bark)
+  player.watch_to_the_end(edit quiet)
+  player.watch_to_the_end(edit noisy)
+  expect noisy.time == quiet.time + 3s
+}
+
+test "the puppy can bark every ten seconds, and no sooner" {
+  var show = Broadcast(1)
+  while show.time < 25s {
+    show.apply(:bark)
+    show.apply(:tick)
+  }
+
+  expect show.excuses().map(line => line.time) == [0s, 10s, 20s]
+}
+
 test "barking without a break slows the show, but can't stop it" {
   var quiet = Broadcast(1), noisy = Broadcast(1)
   player.watch_to_the_end(edit quiet)

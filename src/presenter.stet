@@ -84,6 +84,8 @@ pub spec fn Presenter.is_looking_for(self, prop: Prop) -> Bool {
   @busy_beats == 0 and @holding is none and @mind.errand() == (prop, @spot)
 }
 
+pub spec fn Presenter.beats_to_wait(self) -> Int { @busy_beats }
+
 // This prop is in her sight, and isn't as she believes.
 pub spec fn Presenter.overlooks(self, prop: Prop, stock: Stock, puppy: Spot) -> Bool {
   if stock.carried == prop { return @sees(puppy) and not @mind.misses(prop) }
@@ -171,6 +173,8 @@ pub fn Presenter.hear_of_rescue(edit self, prop: Prop, shelf: Spot) -> Event {
 
 // She stops, and turns toward the noise.
 pub fn Presenter.hear_bark(edit self, from: Spot) -> Event {
+  claim if @spot.distance(from) <= 4 and not from.is_hidden() { @sees(from) }
+
   @facing = @spot.direction_of(from)
   @busy_beats += startle_beats
   :heard_bark

@@ -39,3 +39,29 @@ pub spec fn her_search_is_thorough(before: Broadcast, action: Action, after: Bro
     }
   }
 }
+
+// A bark adds three seconds to her wait, and turns her toward the puppy.
+pub spec fn a_bark_stalls_her(before: Broadcast, action: Action, after: Broadcast) -> Bool {
+  added = after.presenter.beats_to_wait() - before.presenter.beats_to_wait()
+  if action == :bark and before.puppy.can_bark() and not before.is_over() {
+    added * broadcast.beat.ms() == 3000
+      and after.presenter.facing == after.presenter.spot.direction_of(after.puppy.spot)
+  } else {
+    action == :tick or added == 0
+  }
+}
+
+// Her wait runs down with the clock, and she gets nothing done until it's over.
+pub spec fn she_waits_until_she_is_free(
+  before: Broadcast,
+  action: Action,
+  after: Broadcast,
+) -> Bool {
+  (was, her) = (before.presenter, after.presenter)
+  has_done_nothing = her.spot == was.spot
+    and her.holding == was.holding
+    and her.model == was.model
+    and her.has_finished == was.has_finished
+  if action != :tick or before.is_over() { return has_done_nothing }
+  was.beats_to_wait() == 0 or (has_done_nothing and her.beats_to_wait() == was.beats_to_wait() - 1)
+}
