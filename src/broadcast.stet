@@ -105,10 +105,16 @@ pub fn Broadcast.apply(edit self, action: Action) {
     not @is_in_shot(spot)
   }
 
+  // No camera goes live without a warning.
+  claim @director.live == (old @director).live or (old @director).next == @director.live
+
   claim rules.she_finds_props_fairly(old self, action, self)
   claim rules.her_search_is_thorough(old self, action, self)
   claim rules.a_bark_stalls_her(old self, action, self)
   claim rules.she_waits_until_she_is_free(old self, action, self)
+  claim rules.props_are_taken_fairly(old self, action, self)
+  claim rules.loot_is_kept_until_dropped_or_caught(old self, action, self)
+  claim rules.a_theft_off_camera_succeeds(old self, action, self)
 
   if @is_over() { return }
 

@@ -65,3 +65,53 @@ pub spec fn she_waits_until_she_is_free(
   if action != :tick or before.is_over() { return has_done_nothing }
   was.beats_to_wait() == 0 or (has_done_nothing and her.beats_to_wait() == was.beats_to_wait() - 1)
 }
+
+// A prop lies where it is until she picks it up, or the puppy grabs it from a step away at most.
+pub spec fn props_are_taken_fairly(before: Broadcast, action: Action, after: Broadcast) -> Bool {
+  every prop: Prop {
+    if before.stock.spot_of(prop) is some(spot) and after.stock.spot_of(prop) != spot {
+      after.presenter.holding == prop
+        or (action == :grab_or_drop
+          and after.stock.carried == prop
+          and spot.distance(after.puppy.spot) <= 1)
+    }
+  }
+}
+
+// A puppy that's caught has to sit, and its prop goes back on its shelf, as the presenter is told.
+// Otherwise it keeps the prop until it drops it, at its feet or in the den that it's in.
+pub spec fn loot_is_kept_until_dropped_or_caught(
+  before: Broadcast,
+  action: Action,
+  after: Broadcast,
+) -> Bool {
+  prop = before.stock.carried else return true
+  if before.is_over() { return true }
+
+  lying = after.stock.spot_of(prop)
+  if action == :grab_or_drop and not before.puppy.is_in_disgrace() {
+    lying is some(spot) and (spot == after.puppy.spot or spot.is_in_den_with(after.puppy.spot))
+  } else if is_caught_with(prop, before, after) {
+    lying == before.stock.homes[Int(prop)]
+      and after.presenter.mind.expected_spot(prop) == lying
+      and after.puppy.is_in_disgrace()
+  } else {
+    after.stock.carried == prop
+  }
+}
+
+// A puppy that could never take anything would keep all of the other rules.
+pub spec fn a_theft_off_camera_succeeds(
+  before: Broadcast,
+  action: Action,
+  after: Broadcast,
+) -> Bool {
+  puppy = before.puppy
+  is_free = before.stock.carried is none and not puppy.is_in_disgrace() and not before.is_over()
+  if action != :grab_or_drop or not is_free { return true }
+
+  prop = before.stock.within_reach(puppy.spot) else return true
+  spot = before.stock.spot_of(prop) else return false
+  camera = before.director.live
+  (after.stock.carried == prop) == not (camera.covers(spot) or camera.covers(puppy.spot))
+}

@@ -46,6 +46,14 @@ pub fn Stock.is_stolen(self, prop: Prop) -> Bool {
 
 // Returns the prop on this spot, or else one that's next to it.
 pub fn Stock.within_reach(self, from: Spot) -> Prop? {
+  claim if result is some(prop) {
+    @spot_of(prop) is some(spot) and spot.distance(from) <= 1
+  } else {
+    every prop: Prop {
+      if @spot_of(prop) is some(spot) { spot.distance(from) > 1 }
+    }
+  }
+
   Prop.all.first_where(prop => @spot_of(prop) == from)
     else Prop.all.first_where(prop => @spot_of(prop) is some(spot) and spot.distance(from) <= 1)
 }
@@ -66,6 +74,8 @@ pub fn Stock.drop_at(edit self, spot: Spot) {
 
 // A hoard is spread over its den while there's room, so that any of it can be taken out again.
 fn Stock.room_near(self, spot: Spot) -> Spot {
+  claim result == spot or result.is_in_den_with(spot)
+
   free = studio.spots.filter(other => other.is_in_den_with(spot) and not @spots.has(other))
   free.min_by(other => other.distance(spot)) else spot
 }
