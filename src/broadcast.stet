@@ -138,6 +138,13 @@ pub fn Broadcast.apply(edit self, action: Action) {
 }
 
 fn Broadcast.grab_or_drop(edit self) {
+  claim @stock.homes == old @stock.homes
+  claim every prop: Prop {
+    if @stock.carried != prop and old @stock.carried != prop {
+      @stock.spot_of(prop) == (old @stock).spot_of(prop)
+    }
+  }
+
   if @puppy.is_in_disgrace() { return }
 
   if @stock.carried is not none {
@@ -157,6 +164,17 @@ fn Broadcast.bark(edit self) {
 
 fn Broadcast.catch_thief(edit self) {
   proved require not @is_over()
+
+  claim every prop: Prop {
+    if old @stock.carried == prop and @is_in_shot(@puppy.spot) {
+      @stock.spot_of(prop) == (old @stock).homes[Int(prop)]
+        and @presenter.mind.expected_spot(prop) == @stock.spot_of(prop)
+        and @puppy.is_in_disgrace()
+    } else {
+      @stock.spot_of(prop) == (old @stock).spot_of(prop)
+        and @presenter.mind.expected_spot(prop) == (old @presenter).mind.expected_spot(prop)
+    }
+  }
 
   prop = @stock.carried else return
   if not @is_in_shot(@puppy.spot) { return }

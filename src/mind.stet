@@ -16,6 +16,7 @@ pub type Mind {
   // She's always making the closest project that she believes she can finish.
   claim plans.is_cast(@plan.cast, @plan.project.parts(), @available)
   claim plans.has_none_closer(@plan.project, @available)
+  claim plans.is_thriftiest(@plan.cast, @plan.project.parts(), @available, @picked_up)
 
   // No prop is picked up twice.
   claim every prop in @picked_up { @picked_up.count(other => other == prop) == 1 }
@@ -52,7 +53,7 @@ pub fn Mind.errand(self) -> (Prop, Spot)? {
 }
 
 pub fn Mind.pick_up(edit self, prop: Prop) {
-  proved require @available.has(prop) and not @picked_up.has(prop)
+  proved require @plan.cast.has(prop) and not @picked_up.has(prop)
 
   @picked_up.push(prop)
 }

@@ -77,6 +77,31 @@ pub fn original() -> Plan {
   Plan { project: :castle, cast: Project.castle.parts().map(part => part.ideal) }
 }
 
+pub spec fn wasted_props(cast: [Prop], picked_up: [Prop]) -> Int {
+  picked_up.count(prop => not cast.has(prop))
+}
+
+pub spec fn stand_in_count(cast: [Prop], parts: [Part]) -> Int {
+  range_list(0, parts.size).count(at => cast.get(at) != parts.get(at)?.ideal)
+}
+
+// No other cast wastes fewer of the props that she has picked up, or as few with fewer stand-ins.
+pub spec fn is_thriftiest(
+  cast: [Prop],
+  parts: [Part],
+  available: [Prop],
+  picked_up: [Prop],
+) -> Bool {
+  opaque
+  every other: List<Prop> {
+    if is_cast(other, parts, available) {
+      wasted_props(cast, picked_up) < wasted_props(other, picked_up)
+        or (wasted_props(cast, picked_up) == wasted_props(other, picked_up)
+          and stand_in_count(cast, parts) <= stand_in_count(other, parts))
+    }
+  }
+}
+
 // Ranks the casts of one project. The best wastes the fewest props that she has already picked up,
 // then has the fewest stand-ins, and then brings in the fewest props that she hasn't announced.
 fn awkwardness(
@@ -85,8 +110,12 @@ fn awkwardness(
   picked_up: [Prop],
   announced: [Prop],
 ) -> (Int, Int, Int) {
+  claim result.0 == wasted_props(cast, picked_up) and result.1 == stand_in_count(cast, parts)
+
   var stand_ins = 0
   for at, part in parts {
+    invariant stand_ins == range_list(0, at).count(done => cast.get(done) != parts.get(done)?.ideal)
+
     if cast[at] != part.ideal { stand_ins += 1 }
   }
 
@@ -98,6 +127,7 @@ fn awkwardness(
 pub fn Plan.revised(self, available: [Prop], picked_up: [Prop]) -> Plan {
   claim is_cast(result.cast, result.project.parts(), available)
   claim has_none_closer(result.project, available)
+  claim is_thriftiest(result.cast, result.project.parts(), available, picked_up)
 
   project = closest(available)
   parts = project.parts()

@@ -235,7 +235,7 @@ fn Presenter.walk_toward(edit self, goal: Spot) {
 // If the prop isn't where she left it, she looks around the whole set before she gives up on it.
 fn Presenter.look_for(edit self, wanted: Prop, edit stock: Stock) -> Event {
   proved require not @has_finished and @holding is none
-  proved require @mind.available.has(wanted) and not @mind.picked_up.has(wanted)
+  proved require @mind.plan.cast.has(wanted) and not @mind.picked_up.has(wanted)
 
   spot = stock.in_the_open(wanted) else {
     @mind.lose(wanted)
