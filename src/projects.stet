@@ -14,7 +14,11 @@ pub table Project | title: Str {
   sculpture       | "modern sculpture"
 }
 
-pub fn Project.is_closer_than(self, other: Project) -> Bool { Int(self) < Int(other) }
+pub fn Project.is_closer_than(self, other: Project) -> Bool {
+  claim result == Project.all[..Int(other)].has(self)
+
+  Int(self) < Int(other)
+}
 
 // `ideal` is the prop that the book calls for, and `quality` is what a stand-in has to share with
 // it.
@@ -26,6 +30,11 @@ pub fn Part.accepts(self, prop: Prop) -> Bool {
   // Nothing dry is ever trusted to hold a model together.
   claim if result and @quality == :stickiness {
     prop.stickiness > 0 and @ideal.stickiness - 1 <= prop.stickiness <= @ideal.stickiness + 1
+  }
+
+  // Nor does she give up on a project while something that's sticky enough is left.
+  claim if @quality == :stickiness and prop.stickiness > 0 {
+    result or prop.stickiness < @ideal.stickiness - 1 or prop.stickiness > @ideal.stickiness + 1
   }
 
   prop.is_like(@ideal, @quality)
