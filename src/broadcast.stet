@@ -132,13 +132,29 @@ pub fn Broadcast.apply(edit self, action: Action) {
     :bark => @bark()
   }
 
+  // What's known halfway, which keeps the proof quick. So far, only her search can have told her
+  // that a prop is missing.
+  prove every prop: Prop {
+    if @presenter.mind.misses(prop) and not (old @presenter).mind.misses(prop) {
+      @stock.is_stolen(prop) and (old @presenter).is_looking_for(prop)
+    }
+  }
+
+  prove rules.props_are_taken_fairly(old self, action, self)
+  prove rules.a_theft_off_camera_succeeds(old self, action, self)
+
   // These come last, so that they judge the same scene that the player is about to see.
   @catch_thief()
   @let_her_glance()
 }
 
 fn Broadcast.grab_or_drop(edit self) {
-  claim @stock.homes == old @stock.homes
+  claim if @stock.carried is some(prop) and old @stock.carried != prop {
+    old @stock.carried is none
+      and (old @stock).within_reach(@puppy.spot) == prop
+      and (old self).is_safe_to_grab(prop)
+  }
+
   claim every prop: Prop {
     if @stock.carried != prop and old @stock.carried != prop {
       @stock.spot_of(prop) == (old @stock).spot_of(prop)
@@ -165,6 +181,7 @@ fn Broadcast.bark(edit self) {
 fn Broadcast.catch_thief(edit self) {
   proved require not @is_over()
 
+  claim @stock.carried == if @is_in_shot(@puppy.spot) { none } else { old @stock.carried }
   claim every prop: Prop {
     if old @stock.carried == prop and @is_in_shot(@puppy.spot) {
       @stock.spot_of(prop) == (old @stock).homes[Int(prop)]

@@ -54,6 +54,7 @@ pub fn Presenter.new(layout: Layout) -> Presenter { Presenter { mind: Mind(layou
 // The shape of her sight, as NOTES.md gives it, for a spot that's this far to the right of her and
 // below her. It shares nothing with `sees`, so that one slip can't change both.
 pub spec fn is_in_view(facing: Direction, right: Int, below: Int) -> Bool {
+  opaque
   is_in_wedge = match facing {
     :up => -4 <= below and below <= right <= -below
     :down => below <= 4 and -below <= right <= below
@@ -103,6 +104,7 @@ pub spec fn Presenter.has_only_glanced(self, before: Presenter, stock: Stock, pu
     and @busy_beats == before.busy_beats
     and @holding == before.holding
     and @model == before.model
+    and @mind.picked_up == before.mind.picked_up
     and @has_finished == before.has_finished
     and every prop: Prop {
       @mind.expected_spot(prop) == before.mind.expected_spot(prop)
