@@ -36,6 +36,41 @@ test "a puppy that's caught on the air loses its prop, and has to sit for a whil
   expect show.puppy.spot != shelf
 }
 
+test "a puppy in disgrace can't trot, bark or grab for two and a half seconds" {
+  var show = at_the_glue(false)
+  show.apply(:grab_or_drop)
+  while show.stock.carried is not none { show.apply(:tick) }
+
+  (shelf, caught_at) = (show.puppy.spot, show.time)
+  while show.time < caught_at + 2.5s {
+    before = copy show
+    for action in [Action.trot(:down), :bark, :grab_or_drop] { show.apply(action) }
+    expect show.puppy == before.puppy and show.stock == before.stock and show.lines == before.lines
+    show.apply(:tick)
+  }
+
+  show.apply(:trot(:down))
+  expect show.puppy.spot != shelf
+}
+
+test "a puppy in disgrace can't grab even off the air" {
+  var show = at_the_glue(false)
+  show.puppy.sit_in_disgrace()
+  show.apply(:grab_or_drop)
+  expect show.stock.carried is none
+}
+
+test "with an empty mouth, the puppy crosses the live shot at eight steps a second" {
+  var show = Broadcast(1)
+  while show.time < 2s {
+    show.apply(:trot(:right))
+    show.apply(:tick)
+  }
+
+  expect show.is_in_shot(Spot { x: 13, y: 12 })
+  expect show.puppy.spot == Spot { x: 3 + 16, y: 12 } and show.excuses().is_empty()
+}
+
 test "a puppy at her heels can't take what she has picked up, or what's on the model" (seed: Int) {
   var show = Broadcast(seed)
   while not show.is_over() {

@@ -50,3 +50,16 @@ test "a burst of keys is one step now, and one in the next beat" {
   for _ in 0..9 { puppy.tick() }
   expect puppy.spot.x == 5
 }
+
+test "no run of keys is faster than one step a beat, or goes through furniture" (
+  keys_by_beat: List<List<Direction>>,
+) {
+  var puppy = Puppy()
+  for keys in keys_by_beat {
+    start = puppy.spot
+    puppy.tick()
+    for direction in keys { puppy.trot(direction) }
+    expect (puppy.spot.x - start.x).abs() + (puppy.spot.y - start.y).abs() <= 1
+    expect puppy.spot.tile() is :floor | :prop_place | :den
+  }
+}
