@@ -57,6 +57,39 @@ test "the studio shows every prop with its name, the live camera and her greetin
   expect text.contains("🎥 LIVE") and text.contains("Today we're making a model castle")
 }
 
+test "the floor shows the live shot, the next one and her sight just where they are" (
+  seed: Int,
+  beats: u8,
+) {
+  var screen = live_screen()
+  screen.app.show = Broadcast(seed)
+  for _ in 0..beats { screen.app.show.apply(:tick) }
+  while screen.app.show.director.next is none { screen.app.show.apply(:tick) }
+
+  // Each emoji is two columns wide, and hides the spot that it's on.
+  var text = screen.press()
+  for icon in Prop.all.map(prop => stage.icon(prop)) + [stage.puppy_icon, stage.presenter_icon] {
+    text = text.replace(icon, "@@")
+  }
+
+  rows = text.lines()[1..].map(line => line.replace("·", "."))
+  show = screen.app.show
+  next = show.director.next else panic("it has just been chosen")
+  for spot in studio.spots {
+    drawn = rows[spot.y][spot.x * 2..spot.x * 2 + 2]
+    if drawn == "@@" or spot.tile() is :shelf | :craft_table { continue }
+
+    texture = match spot.tile() {
+      :den => "~"
+      _ if show.director.live.covers(spot) => "/"
+      _ if next.covers(spot) => "-"
+      else => " "
+    }
+
+    expect drawn == "{if show.presenter.sees(spot) { "." } else { texture }}{texture}"
+  }
+}
+
 test "arrows and letters trot" {
   var screen = live_screen()
   for key in each(["\x1b[A", "\x1b[C"], ["w", "d"], ["k", "l"]) {
