@@ -186,9 +186,11 @@ type Antic = steal(Prop, moves: u8) | go(Spot) | wait(u8) | act(Action)
 
 // Checks the rules in NOTES.md from the outside, across one action.
 fn checked_apply(edit show: Broadcast, action: Action) {
-  (was, had) = (copy show.presenter.mind, show.stock.carried)
+  (was, had, said) = (copy show.presenter.mind, show.stock.carried, show.lines.size)
   show.apply(action)
   her = show.presenter
+  new_excuses =
+    show.lines[said..].filter(line => line.remark.is_excuse).map(line => line.remark.text).join(" ")
   for prop in Prop.all {
     places = [show.stock.spot_of(prop) is not none, show.stock.carried == prop, her.holding == prop]
     expect places.count(is_there => is_there) + her.model.count(other => other == prop) == 1
@@ -198,11 +200,21 @@ fn checked_apply(edit show: Broadcast, action: Action) {
       expect was.errand() == (prop, her.spot)
         or (show.stock.carried == prop and her.spot.distance(show.puppy.spot) <= 4)
     }
+
+    if her.holding != prop and her.mind.expected_spot(prop) != was.expected_spot(prop) {
+      expect new_excuses.contains(prop.title)
+    }
   }
 
   if show.stock.carried is not none { expect not show.is_in_shot(show.puppy.spot) }
   if had is none and action != :grab_or_drop { expect show.stock.carried is none }
   if her.mind.plan != was.plan { expect show.excuses().last()?.time == show.time }
+  if her.mind.plan.project != was.plan.project {
+    // The last word of its title is what she calls it: a castle, a ship, a bed.
+    expect new_excuses.contains(
+      her.mind.plan.project.title.words().last() else panic("it has a title")
+    )
+  }
 }
 
 test "no antics break a rule, or keep the show from ending" (seed: Int, antics: List<Antic>) {
@@ -226,4 +238,66 @@ test "no antics break a rule, or keep the show from ending" (seed: Int, antics: 
 
   player.watch_to_the_end(edit show)
   expect show.plan().cast.all(prop => show.presenter.model.has(prop))
+}
+
+const open_floor: List<Spot> = studio.spots.filter(spot => spot.tile() is :floor | :prop_place)
+
+// Where the puppy has left a prop. The number chooses a spot on the open floor.
+type Fate = untouched | hidden | strewn(u16)
+
+// This reaches messes that a few antics seldom make.
+fn Broadcast.ransack(edit self, fates: [Fate; props.count]) {
+  for at, fate in fates {
+    from = @stock.spot_of(Prop.all[at]) else continue
+    to = match fate {
+      :untouched => continue
+      :hidden => Spot { x: 0, y: 13 }
+      :strewn(choice) => open_floor[choice % open_floor.size]
+    }
+
+    @stock.grab(from)
+    @stock.drop_at(to)
+  }
+}
+
+test "the show ends wherever the props are left, even with one in the puppy's mouth" (
+  seed: Int,
+  first: [Fate; props.count],
+  seconds: u8,
+  second: [Fate; props.count],
+  kept: Prop,
+) {
+  var show = Broadcast(seed)
+  show.ransack(first)
+  for _ in 0..Int(seconds) * 8 { checked_apply(edit show, :tick) }
+  show.ransack(second)
+  if show.stock.spot_of(kept) is some(spot) { show.stock.grab(spot) }
+
+  deadline = show.time + 10m
+  while not show.is_over() {
+    checked_apply(edit show, :tick)
+    expect show.time < deadline
+  }
+
+  expect show.plan().cast.all(prop => show.presenter.model.has(prop))
+  expect show.lines.last() is some(line)
+    and line.remark.text.contains("one {show.plan().project.title}")
+}
+
+test "until she looks for a hidden prop, she does and says just what she would have anyway" (
+  seed: Int,
+  loot: List<Prop>,
+) {
+  var calm = Broadcast(seed), robbed = Broadcast(seed)
+  for prop in Set.of(loot) { robbed.place(prop, Spot { x: 0, y: 13 }) }
+  while not calm.is_over() {
+    calm.apply(:tick)
+    robbed.apply(:tick)
+    if calm.presenter.holding is some(prop) and loot.has(prop) {
+      expect Prop.all.filter(other => robbed.presenter.mind.misses(other)) == [prop]
+      return
+    }
+
+    expect robbed.presenter == calm.presenter and robbed.lines == calm.lines
+  }
 }

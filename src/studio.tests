@@ -22,6 +22,14 @@ test "every prop's place can be reached from the table" {
   expect walk(workplace, place).last() == place
 }
 
+// The puppy can drop a prop on any of these, and she'd panic if she couldn't walk there.
+test "every spot without furniture can be reached from the table, and left again" {
+  for spot in spots.filter(other => other.tile() is :floor | :prop_place | :den) {
+    expect walk(workplace, spot).last() == spot
+    expect walk(spot, workplace).last() == workplace
+  }
+}
+
 test "a walk takes the short way around the table" {
   expect walk(Spot { x: 11, y: 5 }, Spot { x: 11, y: 8 }).size == 8
 }
