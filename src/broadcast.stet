@@ -48,6 +48,9 @@ pub type Broadcast {
   // Nothing comes off the model.
   claim every method { (old self).presenter.model.is_prefix_of(@presenter.model) }
 
+  // Nothing that she has said is lost or rewritten.
+  claim every method { (old self).lines.is_prefix_of(@lines) }
+
 pub fn Broadcast.new(seed: Int) -> Broadcast {
   var rng = random.new(seed)
   layout = stock.shuffled_layout(edit rng)
@@ -107,6 +110,9 @@ pub fn Broadcast.apply(edit self, action: Action) {
 
   // No camera goes live without a warning.
   claim @director.live == (old @director).live or (old @director).next == @director.live
+
+  // The finished object and its transcript are final.
+  claim if (old self).is_over() { identical(self, old self) }
 
   claim rules.she_finds_props_fairly(old self, action, self)
   claim rules.her_search_is_thorough(old self, action, self)
@@ -213,6 +219,7 @@ fn Broadcast.let_her_glance(edit self) {
 
   loop {
     invariant @presenter.has_only_glanced(old @presenter, @stock, @puppy.spot)
+    invariant (old @lines).is_prefix_of(@lines)
     decreases @presenter.oversights(@stock, @puppy.spot)
 
     before = copy @presenter.mind.plan
