@@ -28,6 +28,18 @@ test "a finished episode is left in the terminal, and an unfinished one isn't" {
   expect Stdout.out.ends_with("HER EXCUSES\nShe didn't need any. What a good dog.\n") == is_over
 }
 
+test "--episode chooses the episode" {
+  run_as_written()
+  Env.arguments = ["--episode", "123456"]  // No random episode has so high a number.
+  Stdin.after(1s, "q")
+  expect main() == 0 and Stdout.out.contains("EPISODE 123456")
+}
+
+test "an episode that isn't a number is refused" {
+  Env.arguments = ["--episode", each("seven", "-1")]
+  expect main() == 2 and Terminal.mode is :normal
+}
+
 test "Ctrl-C isn't a success" {
   run_as_written()
   Stdin.after(1s, "\x03")

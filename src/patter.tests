@@ -49,4 +49,10 @@ test "every mishap gets an excuse that names its prop" (prop: Prop, turn: Size) 
   }
 }
 
+test "a prop that has no part by the time she attaches it needs an excuse" {
+  expect about(:attached(:ball), plans.original(), 0)
+    == Remark { text: "The tennis ball goes on the side, for luck.", is_excuse: true }
+  expect not about(:attached(:glue), plans.original(), 0).is_excuse
+}
+
 expect listed(["a", "b", "c"]) == "a, b and c"

@@ -111,6 +111,17 @@ test "space grabs and drops" {
   expect screen.press(" ").contains("Space grabs the glue.")
 }
 
+test "the puppy is told when it has been caught, and when the camera is in its way" {
+  var screen = live_screen()
+  player.trot_to(edit screen.app.show, screen.app.show.stock.homes[Int(Prop.glue)])
+  while not screen.press().contains("Space grabs the glue.") { screen.wait(1) }
+  _ = screen.press(" ")
+  while screen.app.show.stock.carried is not none { screen.wait(1) }
+  expect screen.press().contains("Caught on camera!")
+  screen.wait(20)
+  expect screen.press().contains("The glue! But wait until the camera points elsewhere.")
+}
+
 test "the show waits while the terminal is too small" {
   var screen = live_screen()
   screen.wait(8)
