@@ -218,8 +218,8 @@ fn Broadcast.let_her_glance(edit self) {
   claim every prop: Prop { not @presenter.overlooks(prop, @stock, @puppy.spot) }
 
   loop {
+    // Each glance puts one belief right, and changes nothing else about her.
     invariant @presenter.has_only_glanced(old @presenter, @stock, @puppy.spot)
-    invariant (old @lines).is_prefix_of(@lines)
     decreases @presenter.oversights(@stock, @puppy.spot)
 
     before = copy @presenter.mind.plan

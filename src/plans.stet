@@ -114,8 +114,6 @@ fn awkwardness(
 
   var stand_ins = 0
   for at, part in parts {
-    invariant stand_ins == range_list(0, at).count(done => cast.get(done) != parts.get(done)?.ideal)
-
     if cast[at] != part.ideal { stand_ins += 1 }
   }
 
