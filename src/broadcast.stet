@@ -146,6 +146,7 @@ pub fn Broadcast.apply(edit self, action: Action) {
     }
   }
 
+  prove rules.she_finds_props_fairly(old self, action, self)
   prove rules.props_are_taken_fairly(old self, action, self)
   prove rules.a_theft_off_camera_succeeds(old self, action, self)
 

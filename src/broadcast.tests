@@ -101,6 +101,11 @@ fn without_glue() -> Broadcast {
   show
 }
 
+test "the excuse for a new project renames what's on the model" {
+  expect without_glue().excuses().last() is some(line)
+    and line.remark.text.contains("the keep was the hull")
+}
+
 test "a lost prop counts again as soon as she sees it, even in a heap that she only passes" {
   heap = Spot { x: 8, y: 11 }
   var show = without_glue()

@@ -99,6 +99,18 @@ test "she sees a theft in front of her, but not behind her back or far away" {
   expect her.mind.plan.cast.has(:glue)
 }
 
+test "she faces the way that she walks, and faces the cameras to build" (seed: Int) {
+  var (her, shelves) = opening(seed)
+  while not her.has_finished {
+    from = her.spot
+    event = her.work(edit shelves)
+    if her.spot != from { expect from.step(her.facing) == her.spot }
+    if event is some(:attached(_) | :finished) {
+      expect her.spot == studio.workplace and her.facing == :down
+    }
+  }
+}
+
 test "a bark turns her around, so that she sees what the puppy has" {
   var (her, shelves) = opening()
   behind = Spot { x: 13, y: 2 }

@@ -60,6 +60,12 @@ pub fn Spot.is_in_den_with(self, other: Spot) -> Bool {
 pub fn Spot.distance(self, other: Spot) -> Int { max((@x - other.x).abs(), (@y - other.y).abs()) }
 
 pub fn Spot.direction_of(self, other: Spot) -> Direction {
+  // No direction points at it more squarely.
+  claim every way: Direction {
+    (other.x - @x) * way.dx + (other.y - @y) * way.dy
+      <= (other.x - @x) * result.dx + (other.y - @y) * result.dy
+  }
+
   (dx, dy) = (other.x - @x, other.y - @y)
   if dx.abs() > dy.abs() {
     return if dx < 0 { :left } else { :right }
