@@ -10,8 +10,9 @@
 ## Rules that must always hold
 1. The presenter is always making the closest project that she can finish with the props that she
    believes are available.
-2. No prop is used twice.
-3. She learns that a prop is missing only by looking for it, or by seeing it taken.
+2. No prop is used twice. Once she has picked one up it stays hers, and none comes off the model.
+3. She learns that a prop is missing only by looking for it, or by seeing it taken. She learns that
+   one is back, or has moved, only by seeing it, looking for it, or being told of its rescue.
 4. A stand-in has the shape, or nearly the stickiness, of the prop that it replaces.
 5. The puppy never gets away with carrying a prop in the live camera's shot.
 6. Whatever has been stolen, once the puppy leaves her alone the show ends, with a finished object
@@ -25,7 +26,8 @@
   into a den. Seeing the puppy carry a prop counts as seeing it taken.
 - Walking past an empty shelf tells her nothing. When she goes there for its prop, she looks around
   the whole set, and finds it if it's lying anywhere outside a den.
-- A prop that she has given up on counts again once it's lying in her sight.
+- A prop that she has given up on counts again once it's lying in her sight. She takes in all that
+  she can see at once, with an excuse for each prop that isn't as she believed.
 - Among the ways to make a project, she first uses the most props that she has already picked up,
   and then the fewest stand-ins. What she has picked up and can't use is decoration.
 - A bark stalls her for three seconds, and the puppy can bark every ten.

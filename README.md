@@ -35,25 +35,64 @@ basket.
 
 Whatever the puppy does:
 
-- Her plan can be finished with the props that she believes are available, and no project that's
-  earlier in her book can.
-- No prop plays two parts or goes on the model twice, and none vanishes or can be stolen once she
-  has picked it up. A finished object has all of its parts.
-- A stand-in has the same shape as the prop that it replaces. If it's there to stick things, it's
-  sticky instead, and within one step of that prop's stickiness.
-- She comes to believe that a prop is missing only when she has gone to fetch it and it's hidden or
-  in the puppy's mouth, or when she sees the puppy carrying it. While the show is on, she never
-  overlooks the latter.
-- While the show is on, the puppy never takes or keeps a prop in the live shot. A camera is marked
-  as next before it goes live.
+**Her plan**
+- It can be finished with the props that she believes are available, and no project that's earlier
+  in her book can. What she has picked up always counts as available.
+- Of the ways to make that project, it wastes the fewest props that she has picked up, and then has
+  the fewest stand-ins.
+- A prop can stand in exactly when it has the shape of the one in the book. If it's there to stick
+  things, it has to be sticky instead, and within one step of that prop's stickiness.
+
+**The props**
+- No prop plays two parts, goes on the model twice or vanishes. A finished object has all of its
+  parts.
+- Once she has picked a prop up, it stays in her hands or on the model, and can't be stolen. Nothing
+  comes off the model.
+- A prop lies where it is until she picks it up from that spot, or the puppy grabs it from a step
+  away at most. The puppy keeps it until it drops it or is caught.
+
+**What she knows**
+- She sees exactly a wedge of four steps ahead and one step all around, and never into a den.
+- She comes to believe that a prop is missing only when she has gone to fetch it and it's in a den
+  or the puppy's mouth, or when she sees the puppy carrying it.
+- She comes to believe that a prop is back, or has moved, only when it's really there, and she sees
+  it, has just looked for it, or is told that the puppy was caught with it.
+- When she looks for a prop, she finds it if it's lying anywhere outside a den.
+- While the show is on, she never overlooks a prop in her sight, whether it's lying or carried.
+
+**Cameras and barks**
+- While the show is on, the puppy never takes or keeps a prop in the live shot. If it's caught, it
+  has to sit, the prop goes back on its shelf, and she knows that.
+- A puppy with an empty mouth that isn't sitting gets the prop that it reaches for, if the show is
+  on and both are out of the live shot.
+- A camera is marked as next before it goes live.
+- A bark turns her toward the puppy, and adds three seconds' worth of beats to her wait. Until her
+  wait is over she doesn't walk, search, build or finish, though she still sees.
+
+**The transcript**
+- No line is lost or rewritten once it has been recorded, and nothing changes after the show ends.
+
+### Where the proofs stop
+
+They're about the state of an episode, before and after each beat or move (`Broadcast.apply` and
+src/rules.stet). They don't cover the keys and the clock that drive it, or the screen that shows it.
+They take as given the floor plan, the cameras' shots, the props' shapes and stickiness, and the
+parts in her book. They don't rule out a panic.
 
 ## What's only tested
 
 - That the book's order is the order of closeness to the castle.
-- Which spots she and the cameras can see, and how long a camera's warning lasts.
-- That she always finds some project (for all 16,384 sets of props), that the show ends, and that
-  a player has time to win it.
-- What she says, and that the transcript has every excuse.
-- The screen and the keys.
+- Which spots the cameras can see, and how long a camera's warning lasts.
+- That the puppy takes at most eight steps a second, sits for 2.5 seconds, and can bark every ten.
+- That she can walk to every open spot, faces the way that she walks, and builds at the table.
+- That a prop in a den changes nothing that she does or says until she looks for it.
+- That she always finds some project (for all 16,384 sets of props), that the show ends wherever
+  the props are left, and that a player has time to win it.
+- What she says, that each mishap and change of plan gets an excuse, and that the printed
+  transcript has them all.
+- The keys, the pauses and the screen, including that it draws the shots and her sight where they are.
 
-Indexes and arithmetic that the compiler doesn't prove safe are checked at run time.
+## What's checked at run time
+
+The program panics if she has no project or no way to walk to a prop. Indexes and arithmetic that
+the compiler doesn't prove safe are checked too.
