@@ -90,7 +90,8 @@ parts in her book. They don't rule out a panic.
   the props are left, and that a player has time to win it.
 - What she says, that each mishap and change of plan gets an excuse, and that the printed
   transcript has them all.
-- The keys, the pauses and the screen, including that it draws the shots and her sight where they are.
+- The keys, the pauses and the screen, including that it draws the shots and her sight where they
+  are.
 
 ## What's checked at run time
 
