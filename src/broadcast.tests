@@ -86,6 +86,18 @@ test "a puppy at her heels can't take what she has picked up, or what's on the m
   expect show.presenter.model == [:carton, :tube, :roll, :cloth, :glue]
 }
 
+test "she sees a prop go from the edge of her sight, though the puppy is just beyond it" {
+  var show = Broadcast(4)
+  shelf = show.stock.homes[Int(Prop.carton)]
+  player.trot_to(edit show, Spot { x: shelf.x - 1, y: shelf.y })
+  while not show.presenter.sees(shelf) { show.apply(:tick) }
+
+  show.apply(:grab_or_drop)
+  expect show.stock.carried == :carton and not show.presenter.sees(show.puppy.spot)
+  expect show.presenter.mind.misses(:carton) and show.plan().cast[0] == :shoebox
+  expect show.excuses() is [line] and line.remark.text.contains("big carton")
+}
+
 // Moves a prop without the puppy's help, and without any time passing.
 fn Broadcast.place(edit self, prop: Prop, spot: Spot) {
   @stock.grab(@stock.spot_of(prop) else panic("it isn't lying anywhere"))
