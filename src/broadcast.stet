@@ -115,6 +115,7 @@ pub fn Broadcast.apply(edit self, action: Action) {
   claim if (old self).is_over() { identical(self, old self) }
 
   claim rules.she_finds_props_fairly(old self, action, self)
+  claim rules.nothing_vanishes_before_her_eyes(old self, self)
   claim rules.her_search_is_thorough(old self, action, self)
   claim rules.a_bark_stalls_her(old self, action, self)
   claim rules.she_waits_until_she_is_free(old self, action, self)

@@ -11,6 +11,10 @@ spec fn is_caught_with(prop: Prop, before: Broadcast, after: Broadcast) -> Bool 
   before.stock.carried == prop and after.is_in_shot(after.puppy.spot) and not after.is_over()
 }
 
+pub spec fn is_lying_in_her_sight(prop: Prop, show: Broadcast) -> Bool {
+  show.stock.spot_of(prop) is some(spot) and show.presenter.sees(spot)
+}
+
 // She comes to believe that a prop is back, or has moved, only if it's really there, and she sees
 // it, has just looked for it, or has been shown it by the floor manager.
 pub spec fn she_finds_props_fairly(before: Broadcast, action: Action, after: Broadcast) -> Bool {
@@ -21,6 +25,16 @@ pub spec fn she_finds_props_fairly(before: Broadcast, action: Action, after: Bro
         and (after.presenter.sees(spot)
           or (she_looks_for(prop, before, action) and spot.tile() != :den)
           or is_caught_with(prop, before, after))
+    }
+  }
+}
+
+// No prop leaves a spot that she's watching without her knowledge, whoever takes it and from where.
+pub spec fn nothing_vanishes_before_her_eyes(before: Broadcast, after: Broadcast) -> Bool {
+  every prop: Prop {
+    if is_lying_in_her_sight(prop, before)
+        and after.stock.spot_of(prop) != before.stock.spot_of(prop) {
+      after.presenter.holding == prop or after.presenter.mind.misses(prop)
     }
   }
 }
