@@ -23,7 +23,8 @@
 - A puppy that's caught on camera with a prop sits for 2.5 seconds. The prop goes back on its
   shelf, and the presenter is told so. With an empty mouth it may go anywhere.
 - She sees four steps ahead in a wedge, over any furniture, and one step all around. Nobody sees
-  into a den. Seeing the puppy carry a prop counts as seeing it taken.
+  into a den. She sees a prop taken if she sees the spot that it's grabbed from, or sees the puppy
+  carry it.
 - Walking past an empty shelf tells her nothing. When she goes there for its prop, she looks around
   the whole set, and finds it if it's lying anywhere outside a den.
 - A prop that she has given up on counts again once it's lying in her sight. She takes in all that

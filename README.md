@@ -54,11 +54,12 @@ Whatever the puppy does:
 **What she knows**
 - She sees exactly a wedge of four steps ahead and one step all around, and never into a den.
 - She comes to believe that a prop is missing only when she has gone to fetch it and it's in a den
-  or the puppy's mouth, or when she sees the puppy carrying it.
+  or the puppy's mouth, or when she sees it being grabbed or carried.
 - She comes to believe that a prop is back, or has moved, only when it's really there, and she sees
   it, has just looked for it, or is told that the puppy was caught with it.
 - When she looks for a prop, she finds it if it's lying anywhere outside a den.
-- While the show is on, she never overlooks a prop in her sight, whether it's lying or carried.
+- While the show is on, she never overlooks a prop in her sight, whether it's lying or carried. If
+  it's grabbed from a spot in her sight she knows at once, even if she can't see the puppy.
 
 **Cameras and barks**
 - While the show is on, the puppy never takes or keeps a prop in the live shot. If it's caught, it

@@ -85,12 +85,13 @@ pub fn Broadcast.apply(edit self, action: Action) {
   claim every prop: Prop {
     if @presenter.mind.misses(prop) and not (old @presenter).mind.misses(prop) {
       (@stock.is_stolen(prop) and (old @presenter).is_looking_for(prop))
+        or rules.she_sees_it_grabbed(prop, old self, self)
         or (@stock.carried == prop and @presenter.sees(@puppy.spot))
     }
   }
 
   // While the show is on, the puppy never keeps a prop in the live shot, and she never overlooks a
-  // theft that's in her sight.
+  // thief that's in her sight.
   claim if not @is_over() and @stock.carried is some(prop) {
     not @is_in_shot(@puppy.spot)
       and (@presenter.mind.misses(prop) or not @presenter.sees(@puppy.spot))
@@ -139,15 +140,17 @@ pub fn Broadcast.apply(edit self, action: Action) {
     :bark => @bark()
   }
 
-  // What's known halfway, which keeps the proof quick. So far, only her search can have told her
-  // that a prop is missing.
+  // What's known halfway, which keeps the proof quick. So far, only her search or the grab itself
+  // can have told her that a prop is missing.
   prove every prop: Prop {
     if @presenter.mind.misses(prop) and not (old @presenter).mind.misses(prop) {
-      @stock.is_stolen(prop) and (old @presenter).is_looking_for(prop)
+      (@stock.is_stolen(prop) and (old @presenter).is_looking_for(prop))
+        or rules.she_sees_it_grabbed(prop, old self, self)
     }
   }
 
   prove rules.she_finds_props_fairly(old self, action, self)
+  prove rules.nothing_vanishes_before_her_eyes(old self, self)
   prove rules.props_are_taken_fairly(old self, action, self)
   prove rules.a_theft_off_camera_succeeds(old self, action, self)
 
@@ -157,6 +160,8 @@ pub fn Broadcast.apply(edit self, action: Action) {
 }
 
 fn Broadcast.grab_or_drop(edit self) {
+  proved require not @is_over()
+
   claim if @stock.carried is some(prop) and old @stock.carried != prop {
     old @stock.carried is none
       and (old @stock).within_reach(@puppy.spot) == prop
@@ -169,12 +174,23 @@ fn Broadcast.grab_or_drop(edit self) {
     }
   }
 
+  claim every prop: Prop {
+    if rules.she_sees_it_grabbed(prop, old self, self) {
+      @presenter.mind.misses(prop)
+    } else {
+      @presenter.mind.expected_spot(prop) == (old @presenter).mind.expected_spot(prop)
+    }
+  }
+
   if @puppy.is_in_disgrace() { return }
 
   if @stock.carried is not none {
     @stock.drop_at(@puppy.spot)
   } else if @stock.within_reach(@puppy.spot) is some(prop) and @is_safe_to_grab(prop) {
+    spot = @stock.spot_of(prop) else panic("it's within reach")
     @stock.grab(@puppy.spot)
+    before = @plan()
+    if @presenter.witness_theft(prop, spot) is some(event) { @narrate(event, before) }
   }
 }
 

@@ -204,6 +204,8 @@ type Antic = steal(Prop, moves: u8) | go(Spot) | wait(u8) | act(Action)
 // Checks the rules in NOTES.md from the outside, across one action.
 fn checked_apply(edit show: Broadcast, action: Action) {
   (was, had, said) = (copy show.presenter.mind, show.stock.carried, show.lines.size)
+  watched =
+    Prop.all.filter(prop => show.stock.spot_of(prop) is some(spot) and show.presenter.sees(spot))
   show.apply(action)
   her = show.presenter
   new_excuses =
@@ -215,6 +217,7 @@ fn checked_apply(edit show: Broadcast, action: Action) {
     if her.mind.misses(prop) and not was.misses(prop) {
       expect show.stock.is_stolen(prop)
       expect was.errand() == (prop, her.spot)
+        or (show.stock.carried == prop and watched.has(prop))
         or (show.stock.carried == prop and her.spot.distance(show.puppy.spot) <= 4)
     }
 

@@ -165,6 +165,16 @@ proof fn one_oversight_fewer(
   )
 }
 
+// The puppy has just taken this prop from that spot. She needn't see the thief to see it go.
+pub fn Presenter.witness_theft(edit self, prop: Prop, from: Spot) -> Event? {
+  proved require not @has_finished and not @mind.picked_up.has(prop)
+
+  if not @sees(from) { return none }
+
+  @mind.lose(prop)
+  :saw_taken(prop)
+}
+
 // The floor manager has taken this prop from the puppy, and shows her where he's putting it.
 pub fn Presenter.hear_of_rescue(edit self, prop: Prop, shelf: Spot) -> Event {
   proved require not @has_finished

@@ -11,8 +11,12 @@ spec fn is_caught_with(prop: Prop, before: Broadcast, after: Broadcast) -> Bool 
   before.stock.carried == prop and after.is_in_shot(after.puppy.spot) and not after.is_over()
 }
 
-pub spec fn is_lying_in_her_sight(prop: Prop, show: Broadcast) -> Bool {
+spec fn is_lying_in_her_sight(prop: Prop, show: Broadcast) -> Bool {
   show.stock.spot_of(prop) is some(spot) and show.presenter.sees(spot)
+}
+
+pub spec fn she_sees_it_grabbed(prop: Prop, before: Broadcast, after: Broadcast) -> Bool {
+  is_lying_in_her_sight(prop, before) and after.stock.carried == prop
 }
 
 // She comes to believe that a prop is back, or has moved, only if it's really there, and she sees
