@@ -46,6 +46,23 @@ test "a prop that's left in the open is found" {
   expect events[..2] == [:found_moved(:carton), :picked_up(:carton)]
 }
 
+test "she walks around a den, even to get from one side of it to the other" {
+  var (her, shelves) = opening()
+  beside_den = Spot { x: 4, y: 13 }
+  for (prop, spot) in [(Prop.carton, beside_den), (Prop.shoebox, Spot { x: 0, y: 11 })] {
+    move(edit shelves, prop, spot)
+    her.mind.find(prop, spot)
+  }
+
+  move(edit shelves, :carton, den)
+  while not her.has_finished {
+    _ = her.work(edit shelves)
+    expect not her.spot.is_hidden()
+  }
+
+  expect her.model[0] == :shoebox
+}
+
 // Draws the eleven by eleven spots around her. She's the @, and sees each o.
 fn sight_map(spot: Spot, facing: Direction) -> List<Text> {
   her = Presenter { mind: opening().0.mind, spot, facing }
