@@ -44,6 +44,9 @@ pub type Presenter {
     @mind.picked_up.has(prop) == (@model.has(prop) or @holding == prop)
   }
 
+  // She keeps to the open floor, out of the dens and off the furniture.
+  claim @spot.tile() is :floor | :prop_place
+
   // The finished object really has all of its parts.
   claim if @has_finished {
     every prop in @mind.plan.cast { @model.has(prop) }
