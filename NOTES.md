@@ -25,6 +25,7 @@
 - She sees four steps ahead in a wedge, over any furniture, and one step all around. Nobody sees
   into a den. She sees a prop taken if she sees the spot that it's grabbed from, or sees the puppy
   carry it.
+- Only the puppy can go into a den.
 - Walking past an empty shelf tells her nothing. When she goes there for its prop, she looks around
   the whole set, and finds it if it's lying anywhere outside a den.
 - A prop that she has given up on counts again once it's lying in her sight. She takes in all that

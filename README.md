@@ -52,7 +52,8 @@ Whatever the puppy does:
   away at most. The puppy keeps it until it drops it or is caught.
 
 **What she knows**
-- She sees exactly a wedge of four steps ahead and one step all around, and never into a den.
+- She sees exactly a wedge of four steps ahead and one step all around, and never into a den. Nor
+  does she ever set foot in one.
 - She comes to believe that a prop is missing only when she has gone to fetch it and it's in a den
   or the puppy's mouth, or when she sees it being grabbed or carried.
 - She comes to believe that a prop is back, or has moved, only when it's really there, and she sees

@@ -243,7 +243,7 @@ pub fn Presenter.work(edit self, edit stock: Stock) -> Event? {
 }
 
 fn Presenter.walk_toward(edit self, goal: Spot) {
-  (@facing, @spot) = @spot.way_to(goal) else panic("the whole floor is connected")
+  (@facing, @spot) = @spot.way_to(goal, :presenter) else panic("the open floor is connected")
   @busy_beats = step_beats - 1
 }
 

@@ -74,10 +74,18 @@ pub fn Spot.direction_of(self, other: Spot) -> Direction {
   if dy < 0 { :up } else { :down }
 }
 
-// Returns none if a wall or furniture is in the way.
-pub fn Spot.step(self, direction: Direction) -> Spot? {
+pub type Walker = puppy | presenter
+
+table can_stand_on(walker: Walker, tile: Tile) -> Bool {
+  _      | :floor or :prop_place => true
+  :puppy | :den                  => true
+  _      | _                     => false
+}
+
+// Returns none if a wall is in the way, or the walker can't stand there.
+pub fn Spot.step(self, direction: Direction, walker: Walker = :puppy) -> Spot? {
   next = Spot { x: try Column.of(@x + direction.dx), y: try Row.of(@y + direction.dy) }
-  if next.tile() is :shelf | :craft_table { none } else { next }
+  if can_stand_on(walker, next.tile()) { next } else { none }
 }
 
 pub const spots: List<Spot> =
@@ -87,16 +95,18 @@ pub const prop_places: List<Spot> = spots.filter(spot => spot.tile() == :prop_pl
 pub const table_top: List<Spot> = spots.filter(spot => spot.tile() == :craft_table)
 
 // Returns the first step of a shortest walk to `goal`, or none if there's no walk to take.
-pub fn Spot.way_to(self, goal: Spot) -> (Direction, Spot)? {
-  if self == goal { return none }
+pub fn Spot.way_to(self, goal: Spot, walker: Walker = :puppy) -> (Direction, Spot)? {
+  claim if result is some((direction, next)) { @step(direction, walker) == next }
+
+  if self == goal or not can_stand_on(walker, goal.tile()) { return none }
 
   // The search spreads out from the goal, until it meets one of this spot's neighbors.
   var queue = Deque<Spot>(), seen = Set.of([goal])
   queue.push_back(goal)
   while queue.pop_front() is some(reached) {
     for direction in Direction.all {
-      if @step(direction) == reached { return (direction, reached) }
-      if reached.step(direction) is some(next) and not seen.has(next) {
+      if @step(direction, walker) == reached { return (direction, reached) }
+      if reached.step(direction, walker) is some(next) and not seen.has(next) {
         seen.add(next)
         queue.push_back(next)
       }

@@ -1,8 +1,8 @@
 import ./props { Prop }
 
-fn walk(from: Spot, goal: Spot) -> List<Spot> {
+fn walk(from: Spot, goal: Spot, walker: Walker = :presenter) -> List<Spot> {
   var path: List<Spot> = [from]
-  while path[path.size - 1].way_to(goal) is some((_, next)) { path.push(next) }
+  while path[path.size - 1].way_to(goal, walker) is some((_, next)) { path.push(next) }
   path
 }
 
@@ -23,11 +23,18 @@ test "every prop's place can be reached from the table" {
 }
 
 // The puppy can drop a prop on any of these, and she'd panic if she couldn't walk there.
-test "every spot without furniture can be reached from the table, and left again" {
-  for spot in spots.filter(other => other.tile() is :floor | :prop_place | :den) {
+test "she can reach every open spot from the table, and get back" {
+  for spot in spots.filter(other => other.tile() is :floor | :prop_place) {
     expect walk(workplace, spot).last() == spot
     expect walk(spot, workplace).last() == workplace
   }
+}
+
+test "only the puppy can get into a den" {
+  den = each(spots.filter(spot => spot.is_hidden()))
+  expect walk(workplace, den, :puppy).last() == den
+  expect walk(den, workplace, :puppy).last() == workplace
+  expect workplace.way_to(den, :presenter) is none
 }
 
 test "a walk takes the short way around the table" {
