@@ -105,6 +105,18 @@ fn Broadcast.place(edit self, prop: Prop, spot: Spot) {
   @stock.drop_at(spot)
 }
 
+test "of two props beside it, the puppy gets the one that's off camera" {
+  var show = Broadcast(1)
+  (on_camera, off_camera) = each((Prop.baguette, Prop.honey), (Prop.honey, Prop.baguette))
+  show.place(on_camera, Spot { x: 11, y: 11 })
+  show.place(off_camera, Spot { x: 9, y: 11 })
+  player.trot_to(edit show, Spot { x: 10, y: 11 })
+  expect show.is_safe_to_grab(off_camera) and not show.is_safe_to_grab(on_camera)
+
+  show.apply(:grab_or_drop)
+  expect show.stock.carried == off_camera
+}
+
 // Returns an episode in which she has given up on the glue, and so on the castle.
 fn without_glue() -> Broadcast {
   var show = Broadcast(1)
