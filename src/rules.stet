@@ -118,7 +118,14 @@ pub spec fn loot_is_kept_until_dropped_or_caught(
   }
 }
 
-// A puppy that could never take anything would keep all of the other rules.
+spec fn is_there_for_the_taking(prop: Prop, show: Broadcast) -> Bool {
+  (camera, puppy) = (show.director.live, show.puppy.spot)
+  spot = show.stock.spot_of(prop) else return false
+  spot.distance(puppy) <= 1 and not camera.covers(spot) and not camera.covers(puppy)
+}
+
+// A grab comes up empty only if there's nothing to take. A puppy that could never take anything
+// would keep all of the other rules.
 pub spec fn a_theft_off_camera_succeeds(
   before: Broadcast,
   action: Action,
@@ -128,8 +135,6 @@ pub spec fn a_theft_off_camera_succeeds(
   is_free = before.stock.carried is none and not puppy.is_in_disgrace() and not before.is_over()
   if action != :grab_or_drop or not is_free { return true }
 
-  prop = before.stock.within_reach(puppy.spot) else return true
-  spot = before.stock.spot_of(prop) else return false
-  camera = before.director.live
-  (after.stock.carried == prop) == not (camera.covers(spot) or camera.covers(puppy.spot))
+  if after.stock.carried is some(loot) { return is_there_for_the_taking(loot, before) }
+  every prop: Prop { not is_there_for_the_taking(prop, before) }
 }
