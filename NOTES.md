@@ -20,6 +20,7 @@
 
 ## Other rules
 - The puppy carries one prop at a time, and takes at most eight steps in a second of the show.
+- A grab takes a prop that's underfoot, or else one beside the puppy that's out of the live shot.
 - A puppy that's caught on camera with a prop sits for 2.5 seconds. The prop goes back on its
   shelf, and the presenter is told so. With an empty mouth it may go anywhere.
 - She sees four steps ahead in a wedge, over any furniture, and one step all around. Nobody sees

@@ -76,8 +76,19 @@ pub fn Broadcast.obtainable(self) -> List<Prop> {
 }
 
 // The viewers mustn't see the puppy, or see the prop vanish.
-pub fn Broadcast.is_safe_to_grab(self, prop: Prop) -> Bool {
+fn Broadcast.is_safe_to_grab(self, prop: Prop) -> Bool {
   @stock.spot_of(prop) is some(spot) and not @is_in_shot(spot) and not @is_in_shot(@puppy.spot)
+}
+
+// Returns the prop that a grab would get, which is the nearest that's safe to take.
+pub fn Broadcast.prop_to_grab(self) -> Prop? {
+  claim if result is some(prop) {
+    rules.is_there_for_the_taking(prop, self)
+  } else {
+    every prop: Prop { not rules.is_there_for_the_taking(prop, self) }
+  }
+
+  @stock.within_reach(@puppy.spot).first_where(prop => @is_safe_to_grab(prop))
 }
 
 pub fn Broadcast.apply(edit self, action: Action) {
@@ -163,9 +174,7 @@ fn Broadcast.grab_or_drop(edit self) {
   proved require not @is_over()
 
   claim if @stock.carried is some(prop) and old @stock.carried != prop {
-    old @stock.carried is none
-      and (old @stock).within_reach(@puppy.spot) == prop
-      and (old self).is_safe_to_grab(prop)
+    old @stock.carried is none and (old self).prop_to_grab() == prop
   }
 
   claim every prop: Prop {
@@ -182,13 +191,19 @@ fn Broadcast.grab_or_drop(edit self) {
     }
   }
 
+  claim if old @stock.carried is some(prop) and not @puppy.is_in_disgrace() {
+    @stock.spot_of(prop) is some(spot) and (spot == @puppy.spot or spot.is_in_den_with(@puppy.spot))
+  }
+
+  claim rules.a_theft_off_camera_succeeds(old self, :grab_or_drop, self)
+
   if @puppy.is_in_disgrace() { return }
 
   if @stock.carried is not none {
     @stock.drop_at(@puppy.spot)
-  } else if @stock.within_reach(@puppy.spot) is some(prop) and @is_safe_to_grab(prop) {
+  } else if @prop_to_grab() is some(prop) {
     spot = @stock.spot_of(prop) else panic("it's within reach")
-    @stock.grab(@puppy.spot)
+    @stock.grab(prop)
     before = @plan()
     if @presenter.witness_theft(prop, spot) is some(event) { @narrate(event, before) }
   }

@@ -78,7 +78,7 @@ test "a puppy at her heels can't take what she has picked up, or what's on the m
       show.apply(:trot(direction))
     }
 
-    if show.stock.within_reach(show.puppy.spot) is none { show.apply(:grab_or_drop) }
+    if show.stock.within_reach(show.puppy.spot).is_empty() { show.apply(:grab_or_drop) }
     expect show.stock.carried is none
     show.apply(:tick)
   }
@@ -100,7 +100,7 @@ test "she sees a prop go from the edge of her sight, though the puppy is just be
 
 // Moves a prop without the puppy's help, and without any time passing.
 fn Broadcast.place(edit self, prop: Prop, spot: Spot) {
-  @stock.grab(@stock.spot_of(prop) else panic("it isn't lying anywhere"))
+  @stock.grab(prop)
   expect @stock.carried == prop
   @stock.drop_at(spot)
 }
@@ -280,15 +280,16 @@ type Fate = untouched | hidden | strewn(u16)
 // This reaches messes that a few antics seldom make.
 fn Broadcast.ransack(edit self, fates: [Fate; props.count]) {
   for at, fate in fates {
-    from = @stock.spot_of(Prop.all[at]) else continue
+    prop = Prop.all[at]
+    if @stock.spot_of(prop) is none { continue }
+
     to = match fate {
       :untouched => continue
       :hidden => Spot { x: 0, y: 13 }
       :strewn(choice) => open_floor[choice % open_floor.size]
     }
 
-    @stock.grab(from)
-    @stock.drop_at(to)
+    @place(prop, to)
   }
 }
 
@@ -303,7 +304,7 @@ test "the show ends wherever the props are left, even with one in the puppy's mo
   show.ransack(first)
   for _ in 0..Int(seconds) * 8 { checked_apply(edit show, :tick) }
   show.ransack(second)
-  if show.stock.spot_of(kept) is some(spot) { show.stock.grab(spot) }
+  if show.stock.spot_of(kept) is not none { show.stock.grab(kept) }
 
   deadline = show.time + 10m
   while not show.is_over() {

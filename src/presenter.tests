@@ -9,7 +9,7 @@ fn opening(seed: Int = 1) -> (Presenter, Stock) {
 }
 
 fn move(edit shelves: Stock, prop: Prop, to: Spot) {
-  shelves.grab(shelves.spot_of(prop) else panic("it isn't lying anywhere"))
+  shelves.grab(prop)
   shelves.drop_at(to)
 }
 
@@ -104,7 +104,7 @@ test "her sight stops at the edge of a den" {
 
 test "she sees a theft in front of her, but not behind her back or far away" {
   var (her, shelves) = opening()
-  shelves.grab(shelves.homes[Int(Prop.glue)])
+  shelves.grab(:glue)
   expect her.glance(shelves, Spot { x: 13, y: 3 }) is none
   expect her.glance(shelves, Spot { x: 13, y: 10 }) is none
   expect her.glance(shelves, Spot { x: 17, y: 8 }) is none
@@ -131,7 +131,7 @@ test "she faces the way that she walks, and faces the cameras to build" (seed: I
 test "a bark turns her around, so that she sees what the puppy has" {
   var (her, shelves) = opening()
   behind = Spot { x: 13, y: 2 }
-  shelves.grab(shelves.homes[Int(Prop.glue)])
+  shelves.grab(:glue)
   _ = her.hear_bark(behind)
   expect not her.mind.misses(:glue)
   expect her.glance(shelves, behind) == :saw_taken(:glue)

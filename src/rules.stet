@@ -118,7 +118,7 @@ pub spec fn loot_is_kept_until_dropped_or_caught(
   }
 }
 
-spec fn is_there_for_the_taking(prop: Prop, show: Broadcast) -> Bool {
+pub spec fn is_there_for_the_taking(prop: Prop, show: Broadcast) -> Bool {
   (camera, puppy) = (show.director.live, show.puppy.spot)
   spot = show.stock.spot_of(prop) else return false
   spot.distance(puppy) <= 1 and not camera.covers(spot) and not camera.covers(puppy)

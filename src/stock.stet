@@ -44,24 +44,19 @@ pub fn Stock.is_stolen(self, prop: Prop) -> Bool {
   @has(prop) and @in_the_open(prop) is none
 }
 
-// Returns the prop on this spot, or else one that's next to it.
-pub fn Stock.within_reach(self, from: Spot) -> Prop? {
-  claim if result is some(prop) {
-    @spot_of(prop) is some(spot) and spot.distance(from) <= 1
-  } else {
-    every prop: Prop {
-      if @spot_of(prop) is some(spot) { spot.distance(from) > 1 }
-    }
+// Returns the props that are on this spot, and then those that are next to it.
+pub fn Stock.within_reach(self, from: Spot) -> List<Prop> {
+  claim every prop: Prop {
+    result.has(prop) == (@spot_of(prop) is some(spot) and spot.distance(from) <= 1)
   }
 
-  Prop.all.first_where(prop => @spot_of(prop) == from)
-    else Prop.all.first_where(prop => @spot_of(prop) is some(spot) and spot.distance(from) <= 1)
+  near = Prop.all.filter(prop => @spot_of(prop) is some(spot) and spot.distance(from) <= 1)
+  near.sorted_by(prop => @spot_of(prop) != from)
 }
 
-pub fn Stock.grab(edit self, from: Spot) {
-  require @carried is none
+pub fn Stock.grab(edit self, prop: Prop) {
+  require @carried is none and @spot_of(prop) is not none
 
-  prop = @within_reach(from) else return
   @spots[Int(prop)] = none
   @carried = prop
 }

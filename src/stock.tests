@@ -6,7 +6,7 @@ fn full_stock(seed: Int = 1) -> Stock {
 }
 
 fn Stock.carry_off(edit self, prop: Prop, to: Spot) {
-  @grab(@homes[Int(prop)])
+  @grab(prop)
   expect @carried == prop
   @drop_at(to)
 }
@@ -18,15 +18,23 @@ test "each prop starts in a place of its own" (seed: Int) {
 test "a prop can be reached from one step away, but not two" {
   stock = full_stock()
   home = stock.homes[Int(Prop.glue)]
-  expect stock.within_reach(Spot { x: home.x + 1, y: home.y + 1 }) == :glue
-  expect stock.within_reach(Spot { x: home.x + 2, y: home.y }) is none
+  expect stock.within_reach(Spot { x: home.x + 1, y: home.y + 1 }) == [:glue]
+  expect stock.within_reach(Spot { x: home.x + 2, y: home.y }).is_empty()
+}
+
+test "a prop that's underfoot comes before one that's a step away" {
+  var stock = full_stock()
+  (left, right) = (Spot { x: 0, y: 9 }, Spot { x: 1, y: 9 })
+  stock.carry_off(:glue, left)
+  stock.carry_off(:tape, right)
+  expect stock.within_reach(left) == [:glue, :tape] and stock.within_reach(right) == [:tape, :glue]
 }
 
 test "a prop is stolen in a mouth or a den, but not on the open floor" {
   var stock = full_stock()
   stock.carry_off(:glue, den)
   stock.carry_off(:tape, Spot { x: 4, y: 12 })
-  stock.grab(stock.homes[Int(Prop.honey)])
+  stock.grab(:honey)
   expect Prop.all.filter(prop => stock.is_stolen(prop)) == [:glue, :honey]
 
   stock.return_to_shelf()

@@ -150,18 +150,14 @@ fn advice(show: Broadcast) -> Text {
     return "You have the {prop.title}! Take it to a den (~~), and stay out of shot."
   }
 
-  prop = show.stock.within_reach(here) else {
-    return if show.is_in_shot(here) {
-      "You're on television, being a good dog."
-    } else {
-      "The viewers can't see you."
-    }
-  }
+  if show.prop_to_grab() is some(prop) { return "Space grabs the {prop.title}." }
 
-  if show.is_safe_to_grab(prop) {
-    "Space grabs the {prop.title}."
-  } else {
+  if show.stock.within_reach(here).first() is some(prop) {
     "The {prop.title}! But wait until the camera points elsewhere."
+  } else if show.is_in_shot(here) {
+    "You're on television, being a good dog."
+  } else {
+    "The viewers can't see you."
   }
 }
 
