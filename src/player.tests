@@ -8,23 +8,26 @@ fn is_risky(show: Broadcast, spot: Spot) -> Bool {
 }
 
 // Returns the next move in hiding a prop, or none once it's in a den or the presenter has it.
-pub fn next_move(show: Broadcast, prop: Prop) -> Action? {
+// With a `goal`, it leaves the prop there and not in a den.
+pub fn next_move(show: Broadcast, prop: Prop, goal: Spot? = none) -> Action? {
   here = show.puppy.spot
   if show.stock.carried is not none {
-    if here.is_hidden() or is_risky(show, here) { return :grab_or_drop }
-    (direction, next) = try here.way_to(Spot { x: if here.x < 13 { 3 } else { 23 }, y: 12 })
+    if here.is_hidden() or here == goal or is_risky(show, here) { return :grab_or_drop }
+    den = Spot { x: if here.x < 13 { 3 } else { 23 }, y: 12 }
+    (direction, next) = try here.way_to(goal else den)
     return if is_risky(show, next) { :tick } else { :trot(direction) }
   }
 
   spot = try show.stock.in_the_open(prop)
+  if spot == goal { return none }
   if here.way_to(spot) is some((direction, _)) { return :trot(direction) }
   if is_risky(show, here) { :tick } else { :grab_or_drop }
 }
 
 // It goes at half of the puppy's top speed, which is about what a person manages.
-pub fn steal(edit show: Broadcast, wanted: [Prop]) {
+pub fn steal(edit show: Broadcast, wanted: [Prop], goal: Spot? = none) {
   for prop in wanted {
-    while not show.is_over() and next_move(show, prop) is some(action) {
+    while not show.is_over() and next_move(show, prop, goal) is some(action) {
       show.apply(action)
       show.apply(:tick)
       show.apply(:tick)

@@ -111,6 +111,20 @@ test "space grabs and drops" {
   expect screen.press(" ").contains("Space grabs the glue.")
 }
 
+// No camera sees this spot or those around it, and the summary has no props in their rows.
+const wings = Spot { x: 1, y: 8 }
+
+fn Screen.row_of(edit self, spot: Spot) -> Text { @press().lines()[spot.y + 1] }
+
+test "a heap shows the prop that space would grab from it" {
+  var screen = live_screen()
+  heap = Spot { x: 0, y: 8 }
+  player.steal(edit screen.app.show, [:baguette, :honey], goal: heap)
+  player.trot_to(edit screen.app.show, wings)
+  expect screen.row_of(heap).contains("🥖")
+  expect screen.press(" ").contains("You have the baguette!")
+}
+
 test "the puppy is told when it has been caught, and when the camera is in its way" {
   var screen = live_screen()
   player.trot_to(edit screen.app.show, screen.app.show.stock.homes[Int(Prop.glue)])
