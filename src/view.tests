@@ -114,15 +114,41 @@ test "space grabs and drops" {
 // No camera sees this spot or those around it, and the summary has no props in their rows.
 const wings = Spot { x: 1, y: 8 }
 
-fn Screen.row_of(edit self, spot: Spot) -> Text { @press().lines()[spot.y + 1] }
+fn row_of(text: Str, spot: Spot) -> Text { text.lines()[spot.y + 1] }
 
 test "a heap shows the prop that space would grab from it" {
   var screen = live_screen()
   heap = Spot { x: 0, y: 8 }
   player.steal(edit screen.app.show, [:baguette, :honey], goal: heap)
   player.trot_to(edit screen.app.show, wings)
-  expect screen.row_of(heap).contains("🥖")
+  expect row_of(screen.press(), heap).contains("🥖")
   expect screen.press(" ").contains("You have the baguette!")
+}
+
+test "however props lie around the puppy, space grabs one that's drawn, as the advice says" (
+  seed: Int,
+  loot: [(Prop, Direction); 3],
+) {
+  var screen = live_screen()
+  screen.app.show = Broadcast(seed)
+  for (prop, side) in loot {
+    player.steal(edit screen.app.show, [prop], goal: wings.step(side))
+  }
+
+  player.trot_to(edit screen.app.show, wings)
+
+  // If she has come for one of them, she or what she holds may be in front of the rest.
+  while screen.app.show.presenter.spot.distance(wings) <= 2 { screen.wait(1) }
+
+  (before, text) = (copy screen.app.show, screen.press())
+  _ = screen.press(" ")
+  if screen.app.show.stock.carried is some(prop) {
+    expect text.contains("Space grabs the {prop.title}.")
+    expect before.stock.spot_of(prop) is some(spot)
+      and row_of(text, spot).contains(stage.icon(prop))
+  } else {
+    expect not text.contains("Space grabs")
+  }
 }
 
 test "the puppy is told when it has been caught, and when the camera is in its way" {
