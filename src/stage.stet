@@ -52,7 +52,9 @@ fn ground(show: Broadcast, spot: Spot) -> Ground {
 pub fn draw(edit frame: Frame, show: Broadcast) {
   for spot in studio.spots { draw_ground(edit frame, show, spot) }
   for camera in Camera.all { draw_camera(edit frame, show, camera) }
-  for prop in Prop.all {
+
+  // A grab takes the first prop in a heap, so that one is drawn on top.
+  for prop in reverse Prop.all {
     draw_label(edit frame, show, prop)
     if show.stock.spot_of(prop) is some(spot) { draw_icon(edit frame, show, spot, icon(prop)) }
   }
