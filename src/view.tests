@@ -142,7 +142,9 @@ test "however props lie around the puppy, space grabs one that's drawn, as the a
 
   (before, text) = (copy screen.app.show, screen.press())
   _ = screen.press(" ")
-  if screen.app.show.stock.carried is some(prop) {
+  if before.is_over() {
+    expect screen.app.show.stock == before.stock
+  } else if screen.app.show.stock.carried is some(prop) {
     expect text.contains("Space grabs the {prop.title}.")
     expect before.stock.spot_of(prop) is some(spot)
       and row_of(text, spot).contains(stage.icon(prop))
