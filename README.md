@@ -64,10 +64,10 @@ Whatever the puppy does:
 
 **Cameras and barks**
 - While the show is on, the puppy never takes or keeps a prop in the live shot. If it's caught, it
-  has to sit, the prop goes back on its shelf, and she knows that.
+  has to sit, the prop goes back on its shelf, and she knows that. Nothing else makes it sit.
 - A puppy with an empty mouth that isn't sitting gets a prop whenever it grabs, if the show is on,
   one is within a step of it, and both are out of the live shot.
-- A camera is marked as next before it goes live.
+- A camera is marked as next before it goes live, and only the passing of time changes the cameras.
 - A bark turns her toward the puppy, and adds three seconds' worth of beats to her wait. Until her
   wait is over she doesn't walk, search, build or finish, though she still sees.
 

@@ -45,6 +45,9 @@ pub type Broadcast {
     }
   }
 
+  // A prop's shelf never changes.
+  claim every method { @stock.homes == (old self).stock.homes }
+
   // Nothing comes off the model.
   claim every method { (old self).presenter.model.is_prefix_of(@presenter.model) }
 
@@ -123,6 +126,9 @@ pub fn Broadcast.apply(edit self, action: Action) {
   // No camera goes live without a warning.
   claim @director.live == (old @director).live or (old @director).next == @director.live
 
+  // The player's moves take no time, and don't hurry the cameras.
+  claim if action != :tick { @time == old @time and identical(@director, old @director) }
+
   // The finished object and its transcript are final.
   claim if (old self).is_over() { identical(self, old self) }
 
@@ -133,6 +139,7 @@ pub fn Broadcast.apply(edit self, action: Action) {
   claim rules.she_waits_until_she_is_free(old self, action, self)
   claim rules.props_are_taken_fairly(old self, action, self)
   claim rules.loot_is_kept_until_dropped_or_caught(old self, action, self)
+  claim rules.only_a_caught_puppy_has_to_sit(old self, self)
   claim rules.a_theft_off_camera_succeeds(old self, action, self)
 
   if @is_over() { return }

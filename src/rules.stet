@@ -118,6 +118,11 @@ pub spec fn loot_is_kept_until_dropped_or_caught(
   }
 }
 
+pub spec fn only_a_caught_puppy_has_to_sit(before: Broadcast, after: Broadcast) -> Bool {
+  if before.puppy.is_in_disgrace() or not after.puppy.is_in_disgrace() { return true }
+  before.stock.carried is some(prop) and is_caught_with(prop, before, after)
+}
+
 pub spec fn is_there_for_the_taking(prop: Prop, show: Broadcast) -> Bool {
   (camera, puppy) = (show.director.live, show.puppy.spot)
   spot = show.stock.spot_of(prop) else return false
