@@ -25,11 +25,7 @@ test "only the dog bed wins" (project: Project) {
   expect verdict(project).contains("YOU WIN") == (project == :dog_bed)
 }
 
-test "the transcript has every excuse in order, and no other chatter" (
-  seed: Int,
-  loot: List<Prop>,
-) {
-  show = episode_without(loot, seed)
+fn check_transcript(show: Broadcast) {
   expect report(show).all(row => row.size <= 74)
   text = report(show).map(row => row.trim()).join(" ")
   var rest: Str = text
@@ -40,4 +36,23 @@ test "the transcript has every excuse in order, and no other chatter" (
       expect not text.contains(line.remark.text)
     }
   }
+}
+
+test "the transcript has every excuse in order, and no other chatter" (
+  seed: Int,
+  loot: List<Prop>,
+) {
+  check_transcript(episode_without(loot, seed))
+}
+
+test "the transcript is whole when it has hundreds of excuses, and the same ones over again" {
+  var show = Broadcast(4)
+  shelf = show.stock.homes[Int(Prop.carton)]
+  player.trot_to(edit show, shelf)
+  while not show.presenter.sees(shelf) { show.apply(:tick) }
+  for _ in 0..300 { show.apply(:grab_or_drop) }
+  player.watch_to_the_end(edit show)
+
+  expect show.excuses().size == 300
+  check_transcript(show)
 }

@@ -216,6 +216,12 @@ test "b barks" {
   expect not screen.press("b").contains("WOOF")
 }
 
+test "no key moves the show's clock" {
+  var screen = live_screen()
+  _ = screen.press("wasdhjkl\x1b[A\x1b[B\x1b[C\x1b[D bccff")
+  expect screen.app.show.time == 0s and screen.app.show.excuses().size == 1
+}
+
 test "f runs the show four times as fast, until it's pressed again" {
   var screen = live_screen()
   _ = screen.press("f")
