@@ -6,6 +6,11 @@
   Ties go by the order of her craft book. So if a lost prop turns up, she goes back toward the castle.
 - **Does a prop that's already on the model count as available?** Here it does. It never comes off,
   but a new plan may rename it, so that a tower "was the mast all along". It still plays one part.
+- **Where is a prop that the puppy is carrying?** Here it's on the puppy's spot, for the cameras and
+  for her. But it's drawn beside the puppy, so its picture can be in the live shot or her sight with
+  no harm done. It could be drawn on a side that they can't see, or be judged where it's drawn.
+- **Should `q` and `n` ask first?** Here they don't. `q` ends an unfinished show with no transcript,
+  and it's next to `w` and `a`. After a show, `n` discards its transcript.
 
 ## Rules that must always hold
 1. The presenter is always making the closest project that she can finish with the props that she
@@ -19,7 +24,8 @@
    and every excuse that she made.
 
 ## Other rules
-- The puppy carries one prop at a time, and takes at most eight steps in a second of the show.
+- The puppy carries one prop at a time, and takes at most eight steps in a second of the show. A
+  step that's asked for too soon is taken in the next beat, even if a grab or a drop comes between.
 - A grab takes a prop that's underfoot, or else one beside the puppy that's out of the live shot.
 - A puppy that's caught on camera with a prop sits for 2.5 seconds. The prop goes back on its
   shelf, and the presenter is told so. With an empty mouth it may go anywhere.

@@ -85,6 +85,7 @@ parts in her book. They don't rule out a panic.
 
 - That the book's order is the order of closeness to the castle.
 - Which spots the cameras can see, and how long a camera's warning lasts.
+- That a grab prefers a prop that's underfoot to one that's a step away.
 - That the puppy takes at most eight steps a second, sits for 2.5 seconds, and can bark every ten.
 - That she can walk to every open spot, faces the way that she walks, and builds at the table.
 - That a prop in a den changes nothing that she does or says until she looks for it.
@@ -93,7 +94,7 @@ parts in her book. They don't rule out a panic.
 - What she says, that each mishap and change of plan gets an excuse, and that the printed
   transcript has them all.
 - The keys, the pauses and the screen, including that it draws the shots and her sight where they
-  are.
+  are, and that a heap shows the prop that space would grab.
 
 ## What's checked at run time
 
