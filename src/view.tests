@@ -125,6 +125,25 @@ test "a heap shows the prop that space would grab from it" {
   expect screen.press(" ").contains("You have the baguette!")
 }
 
+test "a prop with no side to be drawn on is left off the floor, and the advice names it" {
+  var screen = live_screen()
+  edit show = screen.app.show
+  (right, above, corner) = (Spot { x: 1, y: 13 }, Spot { x: 0, y: 12 }, Spot { x: 0, y: 13 })
+  for (prop, spot) in [(Prop.honey, right), (Prop.tape, above), (Prop.pancake, corner)] {
+    player.steal(edit show, [prop])
+    show.apply(:grab_or_drop)
+    player.trot_to(edit show, spot)
+    if spot != corner { show.apply(:grab_or_drop) }
+  }
+
+  expect show.stock.carried == :pancake
+  text = screen.press()
+  expect row_of(text, above).starts_with("💿~~~~~~")
+  expect row_of(text, corner).starts_with("🐶🍯~~~~")
+  expect studio.spots.all(spot => not row_of(text, spot).contains("🥞"))
+  expect text.contains("Space drops the syrupy pancake.")
+}
+
 test "however props lie around the puppy, space grabs one that's drawn, as the advice says" (
   seed: Int,
   loot: [(Prop, Direction); 3],

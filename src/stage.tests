@@ -1,0 +1,67 @@
+import ./player
+
+// Draws the studio, and returns the prop that's shown on each spot that shows one.
+fn pictures(show: Broadcast) -> Map<Spot, Prop> {
+  var frame = Frame.new((columns, rows))
+  draw(edit frame, show)
+
+  // Every spot becomes two bytes, as it's two columns, and a prop becomes its number.
+  var text = frame.text().replace("·", ".").replace(puppy_icon, "@@").replace(presenter_icon, "@@")
+  for prop in Prop.all { text = text.replace(icon(prop), Int(prop).zero_pad(2)) }
+
+  lines = text.lines()
+  Map.of_pairs(studio.spots.filter_map(spot => {
+    number = try lines[spot.y].slice(spot.x * 2, spot.x * 2 + 2)?.parse_digits(10)
+    (spot, Prop.all[Int(number)])
+  }))
+}
+
+fn pictures_of(prop: Prop, show: Broadcast) -> List<Spot> {
+  pictures(show).filter_map((spot, shown) => if shown == prop { spot } else { none })
+}
+
+// The puppy grabs the honey from beside its shelf, and carries it by way of these spots.
+fn with_the_honey(route: [Spot]) -> Broadcast {
+  var show = Broadcast(1)
+  player.trot_to(edit show, Spot { x: 3, y: 8 })
+  show.apply(:grab_or_drop)
+  for spot in route { player.trot_to(edit show, spot) }
+
+  expect show.time < 4s and show.stock.carried == :honey and not show.puppy.is_in_disgrace()
+  show
+}
+
+test "at the edge of the live shot, the puppy's prop is drawn on the side that's out of it" {
+  show = with_the_honey([Spot { x: 9, y: 8 }])
+  expect show.is_in_shot(Spot { x: 10, y: 8 })
+  expect pictures_of(:honey, show) == [Spot { x: 8, y: 8 }]
+}
+
+test "the puppy's prop isn't drawn over one that's lying beside it" {
+  show = with_the_honey([
+    Spot { x: 3, y: 11 },
+    Spot { x: 6, y: 11 },
+    Spot { x: 6, y: 10 },
+    Spot { x: 7, y: 10 },
+  ])
+
+  expect pictures_of(:tape, show) == [Spot { x: 8, y: 10 }]
+  expect pictures_of(:honey, show) == [Spot { x: 6, y: 10 }]
+}
+
+test "the puppy's prop isn't drawn in her sight when she can't see the puppy" {
+  var show = with_the_honey([Spot { x: 1, y: 8 }])
+
+  // It waits in the wings until she's at the table and the right camera is live.
+  while show.presenter.spot != studio.workplace or show.director.live != :right {
+    show.apply(:tick)
+    expect not show.is_over()
+  }
+
+  player.trot_to(edit show, Spot { x: 9, y: 8 })
+  her = show.presenter
+  expect her.spot == Spot { x: 13, y: 5 } and her.facing == :down and show.director.live == :right
+  expect her.sees(Spot { x: 10, y: 8 }) and not her.sees(show.puppy.spot)
+  expect show.stock.carried == :honey and not her.mind.misses(:honey)
+  expect pictures_of(:honey, show) == [Spot { x: 8, y: 8 }]
+}
