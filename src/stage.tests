@@ -65,3 +65,84 @@ test "the puppy's prop isn't drawn in her sight when she can't see the puppy" {
   expect show.stock.carried == :honey and not her.mind.misses(:honey)
   expect pictures_of(:honey, show) == [Spot { x: 8, y: 8 }]
 }
+
+// The spots to the right, to the left, above and below, in that order.
+fn around(center: Spot) -> List<Spot> {
+  [(1, 0), (-1, 0), (0, -1), (0, 1)].filter_map(((dx, dy)) => {
+    Spot { x: try studio.Column.of(center.x + dx), y: try studio.Row.of(center.y + dy) }
+  })
+}
+
+// What the floor should show, by the rules in NOTES.md.
+fn expected_pictures(show: Broadcast) -> Map<Spot, Prop> {
+  (her, puppy) = (show.presenter, show.puppy.spot)
+  var shown = Map<Spot, Prop>()
+  for prop in Prop.all {
+    if show.stock.spot_of(prop) is some(spot) and not shown.has(spot) { shown[spot] = prop }
+  }
+
+  for at, prop in her.model { shown[studio.table_top[at]] = prop }
+
+  for spot in around(puppy) {
+    prop = show.stock.carried else break
+    if spot.tile() is :shelf | :craft_table or show.director.live.covers(spot) { continue }
+    if (her.sees(spot) and not her.sees(puppy)) or shown.has(spot) or spot == her.spot { continue }
+    shown[spot] = prop
+    break
+  }
+
+  for spot in around(her.spot) {
+    prop = her.holding else break
+    if spot.tile() is :shelf | :craft_table | :den or shown.has(spot) or spot == puppy { continue }
+    shown[spot] = prop
+    break
+  }
+
+  shown.retain((spot, _) => spot != puppy and spot != her.spot)
+  shown
+}
+
+// Takes an action and lets a beat pass, and then checks the whole floor.
+fn play(edit show: Broadcast, action: broadcast.Action) {
+  show.apply(action)
+  show.apply(:tick)
+  if show.is_over() { return }
+
+  shown = pictures(show)
+  for spot, prop in shown {
+    if show.stock.carried == prop { expect not show.is_in_shot(spot) }
+  }
+
+  // A lying prop is hidden only by another in its heap, or by someone who's standing on it.
+  for prop in Prop.all {
+    spot = show.stock.spot_of(prop) else continue
+    if spot != show.puppy.spot and spot != show.presenter.spot {
+      expect shown.get(spot) is some(top) and show.stock.spot_of(top) == spot
+    }
+  }
+
+  expect shown == expected_pictures(show)
+}
+
+// The puppy fetches a prop and takes it toward her. Then it frisks about, and drops it.
+type Romp { prop: Prop, steps: [studio.Direction; 12] }
+
+test "wherever the puppy romps, the floor shows each prop where it should" (
+  seed: Int,
+  romps: [Romp; 6],
+) {
+  var show = Broadcast(seed)
+  for romp in romps {
+    while not show.is_over() and show.stock.carried is none {
+      play(edit show, player.next_move(show, romp.prop) else break)
+    }
+
+    for _ in 0..40 {
+      (direction, next) = show.puppy.spot.way_to(show.presenter.spot) else break
+      play(edit show, if show.is_in_shot(next) { :tick } else { :trot(direction) })
+    }
+
+    for direction in romp.steps { play(edit show, :trot(direction)) }
+    play(edit show, :grab_or_drop)
+  }
+}
