@@ -6,9 +6,6 @@
   Ties go by the order of her craft book. So if a lost prop turns up, she goes back toward the castle.
 - **Does a prop that's already on the model count as available?** Here it does. It never comes off,
   but a new plan may rename it, so that a tower "was the mast all along". It still plays one part.
-- **Where is a prop that the puppy is carrying?** Here it's on the puppy's spot, for the cameras and
-  for her. But it's drawn beside the puppy, so its picture can be in the live shot or her sight with
-  no harm done. It could be drawn on a side that they can't see, or be judged where it's drawn.
 - **Should `q` and `n` ask first?** Here they don't. `q` ends an unfinished show with no transcript,
   and it's next to `w` and `a`. After a show, `n` discards its transcript.
 
@@ -22,10 +19,18 @@
 5. The puppy never gets away with carrying a prop in the live camera's shot.
 6. Whatever has been stolen, once the puppy leaves her alone the show ends, with a finished object
    and every excuse that she made.
+7. The picture of the puppy's prop is never in the live shot, and no carried prop's picture hides a
+   lying prop.
 
 ## Other rules
 - The puppy carries one prop at a time, and takes at most eight steps in a second of the show. A
   step that's asked for too soon is taken in the next beat, even if a grab or a drop comes between.
+- The cameras and the presenter judge a carried prop at the puppy's spot. It's drawn on the first of
+  right, left, up and down that the puppy could stand on, is out of the live shot, is out of her
+  sight unless she sees the puppy too, and has neither a lying prop nor the presenter on it. If no
+  side will do, it's left off the floor, and the line of advice still names it.
+- What she holds is drawn on the first side, in that order, that she could stand on and that has no
+  lying prop, no puppy and no picture of the puppy's prop. If there's none, it's left off too.
 - A grab takes a prop that's underfoot, or else one beside the puppy that's out of the live shot.
 - A puppy that's caught on camera with a prop sits for 2.5 seconds. The prop goes back on its
   shelf, and the presenter is told so. With an empty mouth it may go anywhere.

@@ -74,10 +74,16 @@ Whatever the puppy does:
 **The transcript**
 - No line is lost or rewritten once it has been recorded, and nothing changes after the show ends.
 
+**Carried props on the screen**
+- The spot that's chosen for the picture of the puppy's prop is never in the live shot, and is in
+  her sight only if the puppy is too.
+- Neither that spot nor the one for what she holds has a lying prop, the model, the puppy or the
+  presenter on it, and the two are never the same.
+
 ### Where the proofs stop
 
-They're about the state of an episode, before and after each beat or move (`Broadcast.apply` and
-src/rules.stet). They don't cover the keys and the clock that drive it, or the screen that shows it.
+Most are about the state of an episode, before and after each beat or move (`Broadcast.apply` and
+src/rules.stet). They don't cover the keys and the clock that drive it, or the drawing itself.
 They take as given the floor plan, the cameras' shots, the props' shapes and stickiness, and the
 parts in her book. They don't rule out a panic.
 
@@ -93,6 +99,7 @@ parts in her book. They don't rule out a panic.
   the props are left, and that a player has time to win it.
 - What she says, that each mishap and change of plan gets an excuse, and that the printed
   transcript has them all.
+- That a carried prop is drawn on the first side that will do, and left off only if none will.
 - The keys, the pauses and the screen, including that it draws the shots and her sight where they
   are, and that a heap shows the prop that space would grab.
 

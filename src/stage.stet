@@ -3,7 +3,7 @@ import extra/tui { Color, Frame, Style }
 import ./broadcast { Broadcast }
 import ./cameras { Camera }
 import ./props { Prop }
-import ./studio { Spot }
+import ./studio { Direction, Spot, Walker }
 
 pub const columns = studio.width * 2
 pub const rows = studio.depth + 1
@@ -65,8 +65,14 @@ pub fn draw(edit frame: Frame, show: Broadcast) {
     draw_icon(edit frame, show, studio.table_top[at], icon(prop))
   }
 
-  draw_carried(edit frame, show, her.spot, her.holding)
-  draw_carried(edit frame, show, show.puppy.spot, show.stock.carried)
+  if her.holding is some(prop) and spot_for_her_prop(show) is some(spot) {
+    draw_icon(edit frame, show, spot, icon(prop))
+  }
+
+  if show.stock.carried is some(prop) and spot_for_loot(show) is some(spot) {
+    draw_icon(edit frame, show, spot, icon(prop))
+  }
+
   draw_icon(edit frame, show, her.spot, presenter_icon)
   draw_icon(edit frame, show, show.puppy.spot, puppy_icon)
   if show.puppy.has_just_barked() { draw_bark(edit frame, show.puppy.spot) }
@@ -79,11 +85,46 @@ fn draw_bark(edit frame: Frame, puppy: Spot) {
   })
 }
 
-// A prop is drawn beside whoever has it, on the first side that has room.
-fn draw_carried(edit frame: Frame, show: Broadcast, carrier: Spot, carried: Prop?) {
-  prop = carried else return
-  beside = (carrier.step(:right) else carrier.step(:left) else carrier.step(:up)) else return
-  draw_icon(edit frame, show, beside, icon(prop))
+// Returns where the puppy's prop is drawn, or none if it has none or no side will do. The prop is
+// judged at the puppy's own spot, so its picture mustn't suggest that anyone else can see it.
+fn spot_for_loot(show: Broadcast) -> Spot? {
+  claim if result is some(spot) {
+    not show.director.live.covers(spot)
+      and (show.presenter.sees(show.puppy.spot) or not show.presenter.sees(spot))
+      and hides_nothing(spot, show)
+  }
+
+  if show.stock.carried is none { return none }
+
+  (her, puppy) = (show.presenter, show.puppy.spot)
+  free_sides(show, puppy, :puppy).first_where(spot => {
+    not show.is_in_shot(spot) and (her.sees(puppy) or not her.sees(spot)) and spot != her.spot
+  })
+}
+
+// Returns where to draw what the presenter holds, or none if no side will do.
+fn spot_for_her_prop(show: Broadcast) -> Spot? {
+  claim if result is some(spot) {
+    not spot.is_hidden() and hides_nothing(spot, show) and spot_for_loot(show) != spot
+  }
+
+  loot = spot_for_loot(show)
+  free_sides(show, show.presenter.spot, :presenter)
+    .first_where(spot => spot != show.puppy.spot and loot != spot)
+}
+
+spec fn hides_nothing(spot: Spot, show: Broadcast) -> Bool {
+  spot != show.puppy.spot
+    and spot != show.presenter.spot
+    and spot.tile() != :craft_table
+    and every prop: Prop { show.stock.spot_of(prop) != spot }
+}
+
+// Returns the spots beside a carrier that it could stand on and have no lying prop, best first.
+fn free_sides(show: Broadcast, carrier: Spot, walker: Walker) -> List<Spot> {
+  [Direction.right, :left, :up, :down]
+    .filter_map(side => carrier.step(side, walker))
+    .filter(spot => not show.stock.has_prop_on(spot))
 }
 
 fn draw_ground(edit frame: Frame, show: Broadcast, spot: Spot) {

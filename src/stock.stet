@@ -32,6 +32,8 @@ pub fn Stock.spot_of(self, prop: Prop) -> Spot? { @spots[Int(prop)] }
 
 pub fn Stock.has(self, prop: Prop) -> Bool { @spot_of(prop) is not none or @carried == prop }
 
+pub fn Stock.has_prop_on(self, spot: Spot) -> Bool { @spots.has(spot) }
+
 // Returns where the prop is lying, unless that's in a den.
 pub fn Stock.in_the_open(self, prop: Prop) -> Spot? {
   spot = try @spot_of(prop)
@@ -71,7 +73,7 @@ pub fn Stock.drop_at(edit self, spot: Spot) {
 fn Stock.room_near(self, spot: Spot) -> Spot {
   claim result == spot or result.is_in_den_with(spot)
 
-  free = studio.spots.filter(other => other.is_in_den_with(spot) and not @spots.has(other))
+  free = studio.spots.filter(other => other.is_in_den_with(spot) and not @has_prop_on(other))
   free.min_by(other => other.distance(spot)) else spot
 }
 
