@@ -1,14 +1,5 @@
 # Notes
 
-## Open questions
-- **Closest to what?** SPEC.md doesn't say. Here it's closest to the castle that she promised, and
-  not to her latest plan: the more of the castle's parts a project has a use for, the closer it is.
-  Ties go by the order of her craft book. So if a lost prop turns up, she goes back toward the castle.
-- **Does a prop that's already on the model count as available?** Here it does. It never comes off,
-  but a new plan may rename it, so that a tower "was the mast all along". It still plays one part.
-- **Should `q` and `n` ask first?** Here they don't. `q` ends an unfinished show with no transcript,
-  and it's next to `w` and `a`. After a show, `n` discards its transcript.
-
 ## Rules that must always hold
 1. The presenter is always making the closest project that she can finish with the props that she
    believes are available.
@@ -21,8 +12,15 @@
    and every excuse that she made.
 7. The picture of the puppy's prop is never in the live shot, and no carried prop's picture hides a
    lying prop.
+8. Asking about `q` changes nothing in the episode: no time passes, and nobody moves, grabs or barks.
+9. Every episode that the player finishes leaves its whole report in the terminal, exactly once.
 
 ## Other rules
+- "Closest" means closest to the castle that she promised, and not to her latest plan: the more of
+  the castle's parts a project has a use for, the closer it is. Ties go by the order of her craft
+  book. So if a lost prop turns up, she goes back toward the castle.
+- A prop on the model counts as available. It never comes off, but a new plan may rename it, so that
+  a tower "was the mast all along". It still plays one part.
 - The puppy carries one prop at a time, and takes at most eight steps in a second of the show. A
   step that's asked for too soon is taken in the next beat, even if a grab or a drop comes between.
 - The cameras and the presenter judge a carried prop at the puppy's spot. It's drawn on the first of
@@ -45,4 +43,15 @@
 - Among the ways to make a project, she first uses the most props that she has already picked up,
   and then the fewest stand-ins. What she has picked up and can't use is decoration.
 - A bark stalls her for three seconds, and the puppy can bark every ten.
-- The show has no time limit. It waits while the book is open or the terminal is too small.
+- The show has no time limit. It waits while the book is open, `q` is asking, or the terminal is too
+  small.
+- In the studio or the craft book, `q` asks "Leave the show? y leaves, n carries on." `y` quits with
+  status 0. `n`, Esc, space or a trot key takes the question away and does nothing else, so the
+  player is back on the same screen at the same speed. Other keys do nothing, `q` included.
+- On the titles, on the closing screen and while the terminal is too small, `q` quits at once. If
+  the terminal shrinks while `q` is asking, the question is there again when it grows. Ctrl-C and
+  signals never ask.
+- `n` on the closing screen starts the next episode without asking. When the program ends, by `q`,
+  Ctrl-C or a signal, it prints the report of each episode finished in that run, oldest first. Each
+  is under a line such as "EPISODE 7", with a blank line between episodes. An unfinished episode
+  prints nothing.
