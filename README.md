@@ -24,7 +24,7 @@ It needs a terminal of at least 80 by 24 that can show emoji.
 | `b` | bark, which stalls her and turns her toward you |
 | `c` | pause, and read her craft book |
 | `f` | turn fast forward on or off |
-| `q` | quit |
+| `q` | quit, which asks first during a show: `y` leaves, and `n` carries on |
 
 Hide props in a den (`~~`). Keep them out of the live shot (`//`) and the next one (`--`). Her sight
 is the dots. She makes the first project in her book that she believes she can finish, so doom all
@@ -80,10 +80,13 @@ Whatever the puppy does:
 - Neither that spot nor the one for what she holds has a lying prop, the model, the puppy or the
   presenter on it, and the two are never the same.
 
+**Leaving**
+- Once `q` has asked, nothing in the episode changes until after the question has been answered.
+
 ### Where the proofs stop
 
 Most are about the state of an episode, before and after each beat or move (`Broadcast.apply` and
-src/rules.stet). They don't cover the keys and the clock that drive it, or the drawing itself.
+src/rules.stet). They don't cover what each key does, the clock's pace, or the drawing itself.
 They take as given the floor plan, the cameras' shots, the props' shapes and stickiness, and the
 parts in her book. They don't rule out a panic.
 
@@ -100,6 +103,7 @@ parts in her book. They don't rule out a panic.
 - What she says, that each mishap and change of plan gets an excuse, and that the printed
   transcript has them all.
 - That a carried prop is drawn on the first side that will do, and left off only if none will.
+- Where `q` asks, which keys answer it, and that the player comes back to the screen that they left.
 - The keys, the pauses and the screen, including that it draws the shots and her sight where they
   are, and that a heap shows the prop that space would grab.
 

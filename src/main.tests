@@ -10,20 +10,21 @@ with Env = FakeEnv.new(),
   Stdout, Console = FakeStdout.new(),
   Terminal = FakeTerminal.new()
 
-test "q quits, and the terminal is put back" {
+test "q and y quit, and the terminal is put back" {
   // If the q were lost, the program would rightly keep running.
   run_as_written()
-  Stdin.after(1s, " ")
+  Stdin.after(1s, each(" ", " c"))
   Stdin.after(2s, "q")
+  Stdin.after(3s, "y")
   expect main() == 0 and Terminal.mode is :normal
-  expect Stdout.out.contains("PUPPY")
+  expect Stdout.out.contains("PUPPY") and not Stdout.out.contains("TODAY SHE MADE")
 }
 
 test "a finished episode is left in the terminal, and an unfinished one isn't" {
   run_as_written()
-  (quit_after, is_over) = each((5s, false), (3m, true))
+  (quit_after, keys, is_over) = each((5s, "qy", false), (3m, "q", true))
   Stdin.after(1s, " ")
-  Stdin.after(quit_after, "q")
+  Stdin.after(quit_after, keys)
   expect main() == 0
   expect Stdout.out.ends_with("HER EXCUSES\nShe didn't need any. What a good dog.\n") == is_over
 }
@@ -42,7 +43,7 @@ test "an episode that isn't a number is refused" {
 
 test "Ctrl-C isn't a success" {
   run_as_written()
-  Stdin.after(1s, "\x03")
+  Stdin.after(1s, each("\x03", " \x03", " q\x03"))
   expect main() == 130
 }
 

@@ -12,7 +12,14 @@ const min_rows = 24
 const fast_forward = 4
 
 pub type Scene = titles | studio | book
-pub data App { episode: Int, show: Broadcast, scene: Scene = :titles, is_fast: Bool = false }
+
+pub data App {
+  episode: Int,
+  show: Broadcast,
+  scene: Scene = :titles,
+  is_fast: Bool = false,
+  is_asking_to_leave: Bool = false,
+}
 
 pub fn App.new(episode: Int) -> App { App { episode, show: Broadcast(episode) } }
 
@@ -24,11 +31,18 @@ table keys_for(direction: Direction) -> [Key; 3] {
 }
 
 pub fn draw(edit app: App) {
+  // Nothing happens in the episode while the question is up, or as it's answered.
+  claim if old app.is_asking_to_leave and not (old app.show).is_over() {
+    identical(app.show, old app.show) and app.is_fast == old app.is_fast
+  }
+
   ui.with_size((columns, rows) => {
     if columns < min_columns or rows < min_rows {
       ui.text(
         "The show is paused until the terminal is at least {min_columns} by {min_rows}. Press q to quit."
       )
+
+      quit_at_once()
     } else {
       match app.scene {
         _ if app.show.is_over() => closing_credits(edit app)
@@ -38,8 +52,27 @@ pub fn draw(edit app: App) {
       }
     }
   })
+}
 
+fn quit_at_once() {
   if ui.is_pressed(:char('q')) { ui.quit() }
+}
+
+// q is next to w and a, so it asks before it throws a show away. While the dialog is open, no key
+// reaches the screen behind it.
+fn ask_before_quitting(edit app: App) {
+  if ui.is_pressed(:char('q')) { app.is_asking_to_leave = true }
+  if not app.is_asking_to_leave { return }
+
+  ui.dialog("leave", "Paused", () => {
+    ui.label("Leave the show? y leaves, n carries on.", align: :center)
+    if ui.is_pressed(:char('y')) { ui.quit() }
+
+    trot_keys = Direction.all.flat_map(direction => keys_for(direction))
+    for key in trot_keys + [:char('n'), :escape, :char(' ')] {
+      if ui.is_pressed(key) { app.is_asking_to_leave = false }
+    }
+  })
 }
 
 const premise = """
@@ -77,10 +110,11 @@ fn opening_titles(edit app: App) {
   })
 
   key_hints("space go on the air   c craft book   q quit")
+  quit_at_once()
 }
 
-// The show's clock runs only while this is drawn.
-fn on_the_air(edit app: App) {
+// The show's clock runs only while this is called.
+fn run_show(edit app: App) {
   for direction in Direction.all {
     for key in keys_for(direction) {
       if ui.is_pressed(key) { app.show.apply(:trot(direction)) }
@@ -94,6 +128,10 @@ fn on_the_air(edit app: App) {
 
   period = if app.is_fast { broadcast.beat / fast_forward } else { broadcast.beat }
   if ui.every("beat", period) { app.show.apply(:tick) }
+}
+
+fn on_the_air(edit app: App) {
+  if not app.is_asking_to_leave { run_show(edit app) }
 
   banner("{if app.is_fast { ">> FAST" } else { "ON AIR" }} {broadcast.timestamp(app.show.time)}")
   ui.row(height: :fixed(stage.rows), gap: 1, () => {
@@ -105,6 +143,7 @@ fn on_the_air(edit app: App) {
   subtitles(app.show)
   bark_hint = if app.show.puppy.can_bark() { "b bark" } else { "(pant)" }
   key_hints("arrows trot  space grab/drop  {bark_hint}  c craft book (pause)  f fast  q quit")
+  ask_before_quitting(edit app)
 }
 
 fn craft_book(edit app: App) {
@@ -113,6 +152,7 @@ fn craft_book(edit app: App) {
   banner("THE CRAFT BOOK")
   ui.column(height: :fill, padding: (2, 1), () => book.pages(app.show))
   key_hints("c on with the show   q quit")
+  ask_before_quitting(edit app)
 }
 
 fn closing_credits(edit app: App) {
@@ -123,6 +163,7 @@ fn closing_credits(edit app: App) {
   })
 
   key_hints("arrows scroll   n next episode   q quit, and keep the transcript")
+  quit_at_once()
   if ui.is_pressed(:char('n')) { app = App { ..App(app.episode + 1), scene: :studio } }
 }
 

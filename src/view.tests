@@ -43,7 +43,7 @@ test "any keys can be pressed on a screen of any size" (columns: u8, rows: u8, c
     screen.wait(1)
   }
 
-  _ = screen.press("q")
+  _ = screen.press("qy")
   expect screen.session.has_quit()
 }
 
@@ -251,4 +251,107 @@ test "f runs the show four times as fast, until it's pressed again" {
 
   expect screen.press().contains(">> FAST 0:04")
   expect screen.press("f").contains("ON AIR 0:04")
+}
+
+const question = "Leave the show? y leaves, n carries on."
+
+test "q pauses the show and asks, and the trot key that answers isn't a step" {
+  var screen = live_screen()
+  screen.wait(16)
+  expect screen.press("q").contains(question)
+  screen.wait(80)
+  expect screen.press("q").contains(question) and screen.press("b").contains(question)
+
+  text = screen.press("w")
+  expect text.contains("ON AIR 0:02") and not text.contains(question)
+  expect screen.app.show.puppy.spot == Spot { x: 3, y: 12 } and screen.app.show.puppy.can_bark()
+
+  _ = screen.press("w")
+  expect screen.app.show.puppy.spot == Spot { x: 3, y: 11 } and not screen.session.has_quit()
+  screen.wait(9)
+  expect screen.press().contains("ON AIR 0:03")
+}
+
+test "in the craft book, q and Esc leave the book open" {
+  var screen = live_screen()
+  expect screen.press("cq").contains(question)
+  text = screen.press("\x1b")
+  expect text.contains("THE CRAFT BOOK") and not text.contains(question)
+}
+
+test "y leaves the studio or the craft book, but only once q has asked" {
+  var screen = live_screen()
+  _ = screen.press(each("", "c"))
+  _ = screen.press("yq")
+  expect not screen.session.has_quit()
+  _ = screen.press("y")
+  expect screen.session.has_quit()
+}
+
+test "q quits at once on the titles, on the closing screen and while the terminal is too small" {
+  var titles = Screen(), closing = live_screen(), small = live_screen()
+  player.watch_to_the_end(edit closing.app.show)
+  _ = small.press(each("", "c", "q"))
+  small.session.resize((79, 24))
+  var screens = [titles, closing, small]
+  for edit screen in screens {
+    _ = screen.press()
+    _ = screen.press("q")
+    expect screen.session.has_quit()
+  }
+}
+
+test "the question outlasts a spell in a terminal that's too small" {
+  var screen = live_screen()
+  _ = screen.press("q")
+  screen.session.resize((79, 24))
+  _ = screen.press("yn")
+  screen.session.resize((80, 24))
+  expect screen.press().contains(question) and not screen.session.has_quit()
+}
+
+fn is_unchanged(app: App, before: App) -> Bool {
+  (now, was) = (app.show, before.show)
+  (now.time, now.puppy, now.presenter, now.stock, now.lines, app.scene, app.is_fast)
+    == (was.time, was.puppy, was.presenter, was.stock, was.lines, before.scene, before.is_fast)
+}
+
+const carry_on_keys: List<Str> = [
+  "n", "\x1b", " ", "w", "a", "s", "d", "h", "j", "k", "l", "\x1b[A", "\x1b[B", "\x1b[C", "\x1b[D",
+]
+
+// These end with Enter, Tab, Home, End, Page Up and Page Down.
+const other_keys: List<Str> = [
+  "q", "b", "c", "f", "x", "Y", "\r", "\t", "\x1b[H", "\x1b[F", "\x1b[5~", "\x1b[6~",
+]
+
+test "whatever is pressed while q asks, the player comes back to just what they left" {
+  var screen = live_screen()
+
+  // The puppy could trot any way, grab or bark, and there are enough subtitles to scroll.
+  while screen.app.show.lines.size < 8 { screen.app.show.apply(:tick) }
+  player.trot_to(edit screen.app.show, wings)
+  player.steal(edit screen.app.show, [:honey], goal: wings)
+  expect screen.press().contains("Space grabs the honey.")
+
+  text = screen.press(each("", "f", "c", "fc", "\x1b[5~"))
+  app = copy screen.app
+  for answer in carry_on_keys {
+    asking = screen.press("q")
+    expect asking.contains(question)
+    for key in other_keys {
+      screen.session.advance(1s)
+      expect screen.press(key) == asking
+    }
+
+    expect screen.press(answer) == text and is_unchanged(screen.app, app)
+  }
+
+  expect not screen.session.has_quit()
+}
+
+test "keys that arrive together with q are its answers, and not moves" {
+  var screen = live_screen()
+  app = copy screen.app
+  expect not screen.press("qbfcw").contains(question) and is_unchanged(screen.app, app)
 }

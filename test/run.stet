@@ -34,6 +34,8 @@ fn main() {
   wait_for(terminal, edit screen, "(pant)")
   wait_for(terminal, edit screen, "🎥 next")
   terminal.add("q".bytes)
+  wait_for(terminal, edit screen, "Leave the show?")
+  terminal.add("y".bytes)
 
   // Read to the end, since it can't end while the terminal's buffer is full.
   while tasks.limit_waits(10s, () => terminal.next()) is not none {}
