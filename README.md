@@ -7,7 +7,8 @@ bed. Carry off her props while the live camera points elsewhere, and she'll impr
 > always use the honey. Just as sticky!
 
 An episode takes about three minutes, and ends with her finished object and a transcript of her
-excuses. Both are left in your terminal if you quit there.
+excuses. `n` then starts the next. When you quit, even by Ctrl-C, the report of every episode that you
+finished is left in your terminal.
 
 ## Running it
 
@@ -82,6 +83,8 @@ Whatever the puppy does:
 
 **Leaving**
 - Once `q` has asked, nothing in the episode changes until after the question has been answered.
+- No key or beat loses, rewrites or repeats the report of a finished episode, and only the end of a
+  show adds one. Printing them is only tested.
 
 ### Where the proofs stop
 
@@ -104,6 +107,7 @@ parts in her book. They don't rule out a panic.
   transcript has them all.
 - That a carried prop is drawn on the first side that will do, and left off only if none will.
 - Where `q` asks, which keys answer it, and that the player comes back to the screen that they left.
+- That the reports are printed once each, oldest first, after `q`, Ctrl-C or a signal.
 - The keys, the pauses and the screen, including that it draws the shots and her sight where they
   are, and that a heap shows the prop that space would grab.
 

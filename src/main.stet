@@ -6,7 +6,6 @@ import io
 import screen_io { ScreenIo }
 import terminal
 import extra/term_ui as ui
-import ./finale
 import ./view { App }
 
 // Puppy on the Air: steal props from a live craft show until the presenter makes you a dog bed.
@@ -32,6 +31,13 @@ fn run_on_screen(edit app: App) -> ui.Ending {
   ending
 }
 
+fn print_reports(app: App) {
+  for at, report in app.reports() {
+    if at > 0 { Console.print("") }
+    Console.print(report.value)
+  }
+}
+
 fn main() -> u8 {
   options = cli.read<Options>("puppy") catch e { return cli.report(e) }
   var app = App(if options.episode is some(number) { Int(number) } else { 1 + Random.below(9999) })
@@ -39,7 +45,7 @@ fn main() -> u8 {
     return io.report(1, "puppy: can't use the terminal: {e}")
   }
 
-  if app.show.is_over() { Console.print(finale.report(app.show).join("\n")) }
+  print_reports(app)
 
   match ending {
     :quit => 0

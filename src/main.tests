@@ -2,6 +2,9 @@
 import sockets { FakeSignals }
 import system { FakeEnv, FakeLog, FakeStdin, FakeStdout }
 import unix { FakeTerminal }
+import ./broadcast { Broadcast }
+import ./finale
+import ./player
 
 with Env = FakeEnv.new(),
   Log = FakeLog.new(),
@@ -17,7 +20,7 @@ test "q and y quit, and the terminal is put back" {
   Stdin.after(2s, "q")
   Stdin.after(3s, "y")
   expect main() == 0 and Terminal.mode is :normal
-  expect Stdout.out.contains("PUPPY") and not Stdout.out.contains("TODAY SHE MADE")
+  expect Stdout.out.contains("PUPPY") and left_in_terminal() == ""
 }
 
 test "a finished episode is left in the terminal, and an unfinished one isn't" {
@@ -27,6 +30,60 @@ test "a finished episode is left in the terminal, and an unfinished one isn't" {
   Stdin.after(quit_after, keys)
   expect main() == 0
   expect Stdout.out.ends_with("HER EXCUSES\nShe didn't need any. What a good dog.\n") == is_over
+}
+
+// Returns what was printed after the program left the alternate screen.
+fn left_in_terminal() -> Text {
+  output = Stdout.out.utf8_lossy()
+  Text(output.cut_text("\x1b[?1049l").1 else panic("it never left"))
+}
+
+// What an episode leaves if the puppy does nothing.
+fn quiet_report(episode: Int) -> Text {
+  var show = Broadcast(episode)
+  player.watch_to_the_end(edit show)
+  "EPISODE {episode}\n{finale.report(show).join("\n")}\n"
+}
+
+test "each finished episode is left in the terminal, oldest first, and nothing of the next" {
+  run_as_written()
+  Env.arguments = ["--episode", "7"]
+  Stdin.after(1s, " ")
+  Stdin.after(3m, "n")
+  Stdin.after(6m, "n")
+  Stdin.after(6m + 5s, "q")
+  Stdin.after(6m + 6s, "y")
+  expect main() == 0
+  expect left_in_terminal() == "{quiet_report(7)}\n{quiet_report(8)}"
+}
+
+// Episode 7 ends before this, and if `keys` go on to episode 8, that's under way.
+fn finish_episode_7(keys: Str) {
+  run_as_written()
+  Env.arguments = ["--episode", "7"]
+  Stdin.after(1s, " ")
+  Stdin.after(3m, keys)
+}
+
+test "Ctrl-C leaves a finished episode's report once, even while q is asking" {
+  finish_episode_7(each("", "n", "nq", "nc"))
+  Stdin.after(3m + 5s, "\x03")
+  expect main() == 130 and left_in_terminal() == quiet_report(7)
+}
+
+test "a signal leaves a finished episode's report once" {
+  finish_episode_7(each("", "nq"))
+  signal = each(unix.SignalKind.term, :int, :hup, :quit)
+  Signals.after(3m + 5s, signal)
+  _ = main()
+  expect Signals.exit_signal == signal and left_in_terminal() == quiet_report(7)
+}
+
+test "the reports are left even if the terminal's mode can't be put back" {
+  finish_episode_7("nqy")
+  Terminal.set_input_mode.answer_next(:done(:normal))
+  Terminal.set_input_mode.answer_next(:failed(:other))
+  expect main() == 0 and left_in_terminal() == quiet_report(7)
 }
 
 test "--episode chooses the episode" {

@@ -19,9 +19,20 @@ pub data App {
   scene: Scene = :titles,
   is_fast: Bool = false,
   is_asking_to_leave: Bool = false,
+  // These are frozen because the App is copied at every key and beat.
+  earlier_reports: List<Frozen<Text>> = [],
 }
 
 pub fn App.new(episode: Int) -> App { App { episode, show: Broadcast(episode) } }
+
+// The report of each episode that has been finished in this run, oldest first.
+pub fn App.reports(self) -> List<Frozen<Text>> {
+  if @show.is_over() { @earlier_reports + [@headed_report()] } else { @earlier_reports }
+}
+
+fn App.headed_report(self) -> Frozen<Text> {
+  Frozen.of("EPISODE {@episode}\n{finale.report(@show).join("\n")}")
+}
 
 table keys_for(direction: Direction) -> [Key; 3] {
   :up    => [:up, :char('w'), :char('k')]
@@ -34,6 +45,13 @@ pub fn draw(edit app: App) {
   // Nothing happens in the episode while the question is up, or as it's answered.
   claim if old app.is_asking_to_leave and not (old app.show).is_over() {
     identical(app.show, old app.show) and app.is_fast == old app.is_fast
+  }
+
+  // No key loses, rewrites or repeats a report. Only the end of a show adds one.
+  claim if app.show.is_over() and not (old app.show).is_over() {
+    app.earlier_reports == old app.earlier_reports
+  } else {
+    app.reports() == (old app).reports()
   }
 
   ui.with_size((columns, rows) => {
@@ -164,7 +182,10 @@ fn closing_credits(edit app: App) {
 
   key_hints("arrows scroll   n next episode   q quit, and keep the transcript")
   quit_at_once()
-  if ui.is_pressed(:char('n')) { app = App { ..App(app.episode + 1), scene: :studio } }
+  if ui.is_pressed(:char('n')) {
+    earlier_reports = app.earlier_reports + [app.headed_report()]
+    app = App { ..App(app.episode + 1), scene: :studio, earlier_reports }
+  }
 }
 
 fn banner(title: Str) {

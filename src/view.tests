@@ -228,6 +228,21 @@ test "the show ends with the object and the transcript, and n starts another" {
   expect screen.press("n").contains("ON AIR 0:00") and screen.app.episode == 2
 }
 
+test "each episode's report is kept as it was, through a run of them" {
+  var screen = live_screen(), expected = List<Text>()
+  for episode in 1..=12 {
+    if episode % 2 == 0 { player.steal(edit screen.app.show, [:glue, :honey, :tape]) }
+    _ = screen.press("bqn")
+    expect screen.app.reports().map(report => report.value) == expected
+
+    player.watch_to_the_end(edit screen.app.show)
+    expected.push((["EPISODE {episode}"] + finale.report(screen.app.show)).join("\n"))
+    expect screen.app.reports().map(report => report.value) == expected
+    _ = screen.press()
+    _ = screen.press("nn")
+  }
+}
+
 test "b barks" {
   var screen = live_screen()
   expect screen.press("b").contains("WOOF")
