@@ -12,7 +12,8 @@
    and every excuse that she made.
 7. The picture of the puppy's prop is never in the live shot, and no carried prop's picture hides a
    lying prop.
-8. Asking about `q` changes nothing in the episode: no time passes, and nobody moves, grabs or barks.
+8. Asking about `q` changes nothing in the episode: no time passes, and nobody moves, grabs or
+   barks.
 9. Every episode that the player finishes leaves its whole report in the terminal, exactly once.
 
 ## Other rules
@@ -42,7 +43,8 @@
   she can see at once, with an excuse for each prop that isn't as she believed.
 - Among the ways to make a project, she first uses the most props that she has already picked up,
   and then the fewest stand-ins. What she has picked up and can't use is decoration.
-- A bark stalls her for three seconds, and the puppy can bark every ten.
+- A bark stalls her for three seconds, and the puppy can bark every ten. Its WOOF covers
+  whatever is just above the puppy for a second.
 - The show has no time limit. It waits while the book is open, `q` is asking, or the terminal is too
   small.
 - In the studio or the craft book, `q` asks "Leave the show? y leaves, n carries on." `y` quits with

@@ -7,8 +7,8 @@ bed. Carry off her props while the live camera points elsewhere, and she'll impr
 > always use the honey. Just as sticky!
 
 An episode takes about three minutes, and ends with her finished object and a transcript of her
-excuses. `n` then starts the next. When you quit, even by Ctrl-C, the report of every episode that you
-finished is left in your terminal.
+excuses. `n` then starts the next. When you quit, even by Ctrl-C, the report of every episode that
+you finished is left in your terminal.
 
 ## Running it
 
@@ -82,14 +82,14 @@ Whatever the puppy does:
   presenter on it, and the two are never the same.
 
 **Leaving**
-- Once `q` has asked, nothing in the episode changes until after the question has been answered.
-- No key or beat loses, rewrites or repeats the report of a finished episode, and only the end of a
-  show adds one. Printing them is only tested.
+- While `q` is asking, no time passes in the show and no key changes it, even the key that answers.
+- No key or beat changes the list of reports to be printed, unless it ends a show, and then the
+  earlier ones are kept. That each finished episode is on that list, and is printed, is only tested.
 
 ### Where the proofs stop
 
 Most are about the state of an episode, before and after each beat or move (`Broadcast.apply` and
-src/rules.stet). They don't cover what each key does, the clock's pace, or the drawing itself.
+src/rules.stet). None covers which key does what, the clock's pace, or the drawing itself.
 They take as given the floor plan, the cameras' shots, the props' shapes and stickiness, and the
 parts in her book. They don't rule out a panic.
 
