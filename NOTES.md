@@ -15,8 +15,32 @@
 8. Asking about `q` changes nothing in the episode: no time passes, and nobody moves, grabs or
    barks.
 9. Every episode that the player finishes leaves its whole report in the terminal, exactly once.
+10. Every episode that starts has a true par: some set of that many untied props makes the wish her
+    closest project, and nobody ever wins having taken fewer.
+11. A tied prop stays on its shelf until she picks it up.
+12. The stars tell the truth. Within an episode, took never falls, and "seen" never goes back to
+    "unseen".
 
 ## Other rules
+- Odd episodes wish for the dog bed. Episodes 2, 4, 6 and 8 wish for the lighthouse, pirate ship,
+  robot and puppet theater, and that repeats every eight. A random episode is odd.
+- The player wins exactly when she finishes the wish. A loser's verdict names the wish, and says
+  whether she had enough left for a closer project, or had given up on something that it needed.
+- An episode's number and wish decide its two tied props. They spoil at least one of the smallest
+  winning sets, and leave the episode winnable. Episodes 1 to 40 have at least twelve different
+  pairs, and each can be won at par at four steps a second. The shelves and the camera work depend
+  on neither the wish nor the ties.
+- Space passes over a tied prop, and a prop that's dropped on one is drawn on top. If only tied
+  props are within reach of an empty mouth, the advice says so, unless the puppy is in disgrace.
+- The shelves and the craft book put a tied prop in braces, as in {glue}, for the whole episode.
+- Par is the fewest untied props whose absence makes the wish her closest project. "Took" counts
+  the different props that the puppy has grabbed, even those that it dropped or lost.
+- A loss gets no stars. A win gets one, another if took is no more than par, and another if the
+  puppy stayed unseen. It's seen once it's caught on camera, or she sees a prop grabbed or carried
+  while the show is on, even one that she'd given up on. A bark or an empty mouth costs nothing.
+- The report's line of tied props is wrapped like the rest of it, if `--tied` makes it too long.
+- `--wish` and `--tied` apply only to the run's first episode. An unknown name, a repeated prop or
+  ties that leave no par are refused before the screen is taken, with one line and status 2.
 - "Closest" means closest to the castle that she promised, and not to her latest plan: the more of
   the castle's parts a project has a use for, the closer it is. Ties go by the order of her craft
   book. So if a lost prop turns up, she goes back toward the castle.
@@ -53,7 +77,7 @@
 - On the titles, on the closing screen and while the terminal is too small, `q` quits at once. If
   the terminal shrinks while `q` is asking, the question is there again when it grows. Ctrl-C and
   signals never ask.
-- `n` on the closing screen starts the next episode without asking. When the program ends, by `q`,
+- `n` on the closing screen opens the next episode's titles. When the program ends, by `q`,
   Ctrl-C or a signal, it prints the report of each episode finished in that run, oldest first. Each
   is under a line such as "EPISODE 7", with a blank line between episodes. An unfinished episode
   prints nothing.
