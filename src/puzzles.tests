@@ -1,0 +1,18 @@
+fn par_of(wish: Wish, tied: [Prop]) -> Int? { Puzzle.of(wish, tied)?.par() }
+
+test "ties can raise par" {
+  expect par_of(:bed, []) == 5
+  expect par_of(:bed, [:glue, :tube]) == 6
+  expect par_of(:bed, [:tape, :tube]) == 7
+  expect par_of(:ship, []) == 3
+  expect par_of(:ship, [:glue]) == 4
+  expect par_of(:ship, [:tape]) == 5
+}
+
+test "ties can leave a wish with no par" {
+  expect par_of(:robot, [:tube, :cloth]) is none
+  expect par_of(:lighthouse, [:tube, :roll]) is none
+  expect par_of(each(Wish.all), Prop.all) is none
+}
+
+test "all but two props can be tied" { expect par_of(:lighthouse, Prop.all[2..]) == 2 }
