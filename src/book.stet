@@ -22,9 +22,10 @@ fn prospect(show: Broadcast, project: Project) -> Prospect {
 fn project_row(show: Broadcast, project: Project) {
   outlook = prospect(show, project)
   is_current = project == show.plan().project
+  is_wish = project == show.puzzle.wish.project
   ui.row(width: :fixed(25), style: Style { ..outlook.style, bold: is_current }, () => {
     ui.label(if is_current { ">" } else { "" }, width: :fixed(2))
-    ui.label(if project == :dog_bed { "{project.title} {stage.puppy_icon}" } else { project.title })
+    ui.label(if is_wish { "{project.title} {stage.puppy_icon}" } else { project.title })
     ui.spacer()
     ui.label(outlook.note)
   })

@@ -1,4 +1,4 @@
-// One episode of the show. There are no ports here: the same seed and actions give the same
+// One episode of the show. There are no ports here: the same seed, puzzle and actions give the same
 // episode.
 import random
 import ./cameras { Director }
@@ -7,6 +7,7 @@ import ./plans { Plan }
 import ./presenter { Event, Presenter }
 import ./props { Prop }
 import ./puppy { Puppy }
+import ./puzzles { Puzzle }
 import ./rules
 import ./stock { Stock }
 import ./studio { Direction, Spot }
@@ -23,6 +24,7 @@ pub fn timestamp(time: Duration) -> Text {
 }
 
 pub type Broadcast {
+  pub readonly puzzle: Puzzle,
   pub readonly stock: Stock,
   pub readonly presenter: Presenter,
   pub readonly director: Director,
@@ -54,11 +56,12 @@ pub type Broadcast {
   // Nothing that she has said is lost or rewritten.
   claim every method { (old self).lines.is_prefix_of(@lines) }
 
-pub fn Broadcast.new(seed: Int) -> Broadcast {
+pub fn Broadcast.new(seed: Int, take puzzle: Puzzle) -> Broadcast {
   var rng = random.new(seed)
   layout = stock.shuffled_layout(edit rng)
   first_turn = u8(rng.below(256))
   Broadcast {
+    puzzle,
     stock: Stock(layout),
     presenter: Presenter(layout),
     director: Director(rng),
@@ -72,6 +75,8 @@ pub fn Broadcast.is_over(self) -> Bool { @presenter.has_finished }
 pub fn Broadcast.plan(self) -> Plan { @presenter.mind.plan }
 pub fn Broadcast.is_in_shot(self, spot: Spot) -> Bool { @director.live.covers(spot) }
 pub fn Broadcast.excuses(self) -> List<Line> { @lines.filter(line => line.remark.is_excuse) }
+
+pub fn Broadcast.is_won(self) -> Bool { @is_over() and @plan().project == @puzzle.wish.project }
 
 // The props that she's counting on and that haven't been stolen.
 pub fn Broadcast.obtainable(self) -> List<Prop> {

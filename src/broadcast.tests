@@ -2,14 +2,14 @@ import ./player
 
 // Returns an episode in which the puppy is standing on the glue, in the live shot or out of it.
 fn at_the_glue(is_in_shot: Bool) -> Broadcast {
-  var show = Broadcast(1)
+  var show = player.untied_show(1)
   player.trot_to(edit show, show.stock.homes[Int(Prop.glue)])
   while show.is_in_shot(show.puppy.spot) != is_in_shot { show.apply(:tick) }
   show
 }
 
 test "a good dog gets a castle, and no excuses" (seed: Int) {
-  var show = Broadcast(seed)
+  var show = player.untied_show(seed)
   player.watch_to_the_end(edit show)
   expect show.plan() == plans.original() and show.excuses().is_empty()
 }
@@ -61,7 +61,7 @@ test "a puppy in disgrace can't grab even off the air" {
 }
 
 test "with an empty mouth, the puppy crosses the live shot at eight steps a second" {
-  var show = Broadcast(1)
+  var show = player.untied_show(1)
   while show.time < 2s {
     show.apply(:trot(:right))
     show.apply(:tick)
@@ -72,7 +72,7 @@ test "with an empty mouth, the puppy crosses the live shot at eight steps a seco
 }
 
 test "a puppy at her heels can't take what she has picked up, or what's on the model" (seed: Int) {
-  var show = Broadcast(seed)
+  var show = player.untied_show(seed)
   while not show.is_over() {
     if show.puppy.spot.way_to(show.presenter.spot) is some((direction, _)) {
       show.apply(:trot(direction))
@@ -87,7 +87,7 @@ test "a puppy at her heels can't take what she has picked up, or what's on the m
 }
 
 test "she sees a prop go from the edge of her sight, though the puppy is just beyond it" {
-  var show = Broadcast(4)
+  var show = player.untied_show(4)
   shelf = show.stock.homes[Int(Prop.carton)]
   player.trot_to(edit show, Spot { x: shelf.x - 1, y: shelf.y })
   while not show.presenter.sees(shelf) { show.apply(:tick) }
@@ -106,7 +106,7 @@ fn Broadcast.place(edit self, prop: Prop, spot: Spot) {
 }
 
 test "of two props beside it, the puppy gets the one that's off camera" {
-  var show = Broadcast(1)
+  var show = player.untied_show(1)
   (on_camera, off_camera) = each((Prop.baguette, Prop.honey), (Prop.honey, Prop.baguette))
   show.place(on_camera, Spot { x: 11, y: 11 })
   show.place(off_camera, Spot { x: 9, y: 11 })
@@ -119,7 +119,7 @@ test "of two props beside it, the puppy gets the one that's off camera" {
 
 // Returns an episode in which she has given up on the glue, and so on the castle.
 fn without_glue() -> Broadcast {
-  var show = Broadcast(1)
+  var show = player.untied_show(1)
   for prop in [Prop.glue, :tape, :honey] { show.place(prop, Spot { x: 0, y: 13 }) }
   while show.plan().project == :castle { show.apply(:tick) }
   show
@@ -157,13 +157,13 @@ test "a lost prop stays lost if it's put back where she never looks" {
 }
 
 test "a bark turns her toward the puppy, and needs an excuse" {
-  var show = Broadcast(1)
+  var show = player.untied_show(1)
   show.apply(:bark)
   expect show.presenter.facing == :left and show.excuses().size == 1
 }
 
 test "a bark makes the show three seconds longer, whatever she's doing" (seed: Int, beats: u8) {
-  var quiet = Broadcast(seed)
+  var quiet = player.untied_show(seed)
   for _ in 0..beats { quiet.apply(:tick) }
   var noisy = copy quiet
   noisy.apply(:bark)
@@ -173,7 +173,7 @@ test "a bark makes the show three seconds longer, whatever she's doing" (seed: I
 }
 
 test "the puppy can bark every ten seconds, and no sooner" {
-  var show = Broadcast(1)
+  var show = player.untied_show(1)
   while show.time < 25s {
     show.apply(:bark)
     show.apply(:tick)
@@ -183,7 +183,7 @@ test "the puppy can bark every ten seconds, and no sooner" {
 }
 
 test "barking without a break slows the show, but can't stop it" {
-  var quiet = Broadcast(1), noisy = Broadcast(1)
+  var quiet = player.untied_show(1), noisy = player.untied_show(1)
   player.watch_to_the_end(edit quiet)
   while not noisy.is_over() {
     noisy.apply(:bark)
@@ -197,7 +197,7 @@ test "barking without a break slows the show, but can't stop it" {
 fn dog_beds_in_20_episodes(loot: [Prop]) -> Int {
   var wins = 0
   for seed in 0..20 {
-    var show = Broadcast(seed)
+    var show = player.untied_show(seed)
     player.steal(edit show, loot)
     player.watch_to_the_end(edit show)
     if show.plan().project == :dog_bed { wins += 1 }
@@ -250,7 +250,7 @@ fn checked_apply(edit show: Broadcast, action: Action) {
 }
 
 test "no antics break a rule, or keep the show from ending" (seed: Int, antics: List<Antic>) {
-  var show = Broadcast(seed)
+  var show = player.untied_show(seed)
   for antic in antics {
     match antic {
       :steal(prop, moves) => for _ in 0..moves {
@@ -300,7 +300,7 @@ test "the show ends wherever the props are left, even with one in the puppy's mo
   second: [Fate; props.count],
   kept: Prop,
 ) {
-  var show = Broadcast(seed)
+  var show = player.untied_show(seed)
   show.ransack(first)
   for _ in 0..Int(seconds) * 8 { checked_apply(edit show, :tick) }
   show.ransack(second)
@@ -321,7 +321,7 @@ test "until she looks for a hidden prop, she does and says just what she would h
   seed: Int,
   loot: List<Prop>,
 ) {
-  var calm = Broadcast(seed), robbed = Broadcast(seed)
+  var calm = player.untied_show(seed), robbed = player.untied_show(seed)
   for prop in Set.of(loot) { robbed.place(prop, Spot { x: 0, y: 13 }) }
   while not calm.is_over() {
     calm.apply(:tick)

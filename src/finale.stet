@@ -3,6 +3,7 @@ import unicode/wrapping
 import ./broadcast { Broadcast, Line }
 import ./patter
 import ./projects { Project }
+import ./puzzles { Wish }
 
 // With its margins and scrollbar, this fills the smallest screen.
 const report_columns = 74
@@ -15,7 +16,8 @@ pub fn report(show: Broadcast) -> List<Text> {
   lines.push("")
   if leftovers(show) is some(sentence) { lines.append(wrapped(sentence, report_columns)) }
 
-  lines.append([verdict(project), "", "HER EXCUSES"])
+  lines.append(verdict(project, show.puzzle.wish))
+  lines.append(["", "HER EXCUSES"])
   excuses = show.excuses()
   if excuses.is_empty() { lines.push("She didn't need any. What a good dog.") }
   for line in excuses { lines.append(transcribed(line)) }
@@ -62,16 +64,38 @@ fn beside(drawing: [Str], captions: [Text]) -> List<Text> {
   })
 }
 
-table verdict(project: Project) -> Str {
-  :castle     => "You can't sleep in a castle. Try hiding every prop of one kind."
-  :lighthouse => "Nobody could sleep with that light on. Keep stealing."
-  :ship       => "It looks suspiciously like bath time. Keep stealing."
-  :robot      => "It's related to the vacuum cleaner. Keep stealing."
-  :theater    => "Only the audience can sleep in a theater. So close!"
-  :dog_bed    => "You turn around three times and fall asleep on live television. YOU WIN!"
-  :cat_basket => "For the CAT. You hid something that the dog bed needed."
-  :hat        => "And you have to wear it. You hid something that the dog bed needed."
-  :sculpture  => "It wins a major prize. You sleep on the floor, having hidden far too much."
+// A loser gets a hint after the joke. She makes the closest project that she can, so the order of
+// her book tells what went wrong.
+fn verdict(made: Project, wish: Wish) -> List<Text> {
+  if made == wish.project { return ["{winning_joke(wish)} YOU WIN!"] }
+
+  mistake = if made.is_closer_than(wish.project) {
+    "left her enough for a {made.title}"
+  } else {
+    "she gave up on something it needed"
+  }
+
+  [losing_joke(made), "You wished for a {wish.project.title}, but {mistake}."]
+}
+
+table winning_joke(wish: Wish) -> Str {
+  :bed        => "You turn around three times and fall asleep on live television."
+  :lighthouse => "A spot of light to chase, and it comes around all night."
+  :ship       => "At last, a career in burying things. Arr, you old sea dog."
+  :robot      => "It throws the ball, and its arm never, ever gets tired."
+  :theater    => "Every puppet is a sock, and Mr. Punch has brought sausages."
+}
+
+table losing_joke(made: Project) -> Str {
+  :castle     => "It even has a moat, which is a bath that goes all the way around."
+  :lighthouse => "Nobody could sleep with that light on."
+  :ship       => "It looks suspiciously like bath time."
+  :robot      => "It's related to the vacuum cleaner."
+  :theater    => "Only the audience can sleep in a theater."
+  :dog_bed    => "You're sent to bed, and you aren't even tired."
+  :cat_basket => "For the CAT."
+  :hat        => "And you have to wear it."
+  :sculpture  => "It wins a major prize. You aren't allowed to sniff it."
 }
 
 pub fn picture(project: Project) -> [Str; 6] {

@@ -2,7 +2,7 @@ import ./player
 import ./props { Prop }
 
 fn episode_without(loot: [Prop], seed: Int = 1) -> Broadcast {
-  var show = Broadcast(seed)
+  var show = player.untied_show(seed)
   player.steal(edit show, loot)
   player.watch_to_the_end(edit show)
   show
@@ -21,8 +21,25 @@ test "the object lists its stand-ins, and what was left over from the castle" {
   expect text.contains("Purely decorative: the kitchen roll.")
 }
 
-test "only the dog bed wins" (project: Project) {
-  expect verdict(project).contains("YOU WIN") == (project == :dog_bed)
+test "only the wish wins, and any other verdict names it" {
+  (made, wish) = (each(Project.all), each(Wish.all))
+  lines = verdict(made, wish)
+  expect lines.all(line => line.size <= 74)
+  expect lines.join("").contains("YOU WIN") == (made == wish.project)
+  if made != wish.project {
+    expect lines.join("").contains("wished for a {wish.project.title}")
+  }
+}
+
+test "each wish has its own winning joke" {
+  expect Set.of(Wish.all.map(wish => verdict(wish.project, wish))).size == 5
+}
+
+test "a loser is told whether they left her too much or too little" {
+  expect verdict(:lighthouse, :robot)[1]
+    == "You wished for a robot, but left her enough for a lighthouse."
+  expect verdict(each(Project.robot, :dog_bed, :sculpture), :lighthouse)[1]
+    == "You wished for a lighthouse, but she gave up on something it needed."
 }
 
 fn check_transcript(show: Broadcast) {
@@ -46,7 +63,7 @@ test "the transcript has every excuse in order, and no other chatter" (
 }
 
 test "the transcript is whole when it has hundreds of excuses, and the same ones over again" {
-  var show = Broadcast(4)
+  var show = player.untied_show(4)
   shelf = show.stock.homes[Int(Prop.carton)]
   player.trot_to(edit show, shelf)
   while not show.presenter.sees(shelf) { show.apply(:tick) }

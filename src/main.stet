@@ -8,7 +8,7 @@ import terminal
 import extra/term_ui as ui
 import ./view { App }
 
-// Puppy on the Air: steal props from a live craft show until the presenter makes you a dog bed.
+// Puppy on the Air: steal props from a live craft show until the presenter grants your wish.
 data Options {
   episode: u32?,  // play this episode, whose number decides the shelves and the camera work
 }

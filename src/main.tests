@@ -2,7 +2,6 @@
 import sockets { FakeSignals }
 import system { FakeEnv, FakeLog, FakeStdin, FakeStdout }
 import unix { FakeTerminal }
-import ./broadcast { Broadcast }
 import ./finale
 import ./player
 
@@ -40,7 +39,7 @@ fn left_in_terminal() -> Text {
 
 // What an episode leaves if the puppy does nothing.
 fn quiet_report(episode: Int) -> Text {
-  var show = Broadcast(episode)
+  var show = App(episode).show
   player.watch_to_the_end(edit show)
   "EPISODE {episode}\n{finale.report(show).join("\n")}\n"
 }
@@ -49,8 +48,8 @@ test "each finished episode is left in the terminal, oldest first, and nothing o
   run_as_written()
   Env.arguments = ["--episode", "7"]
   Stdin.after(1s, " ")
-  Stdin.after(3m, "n")
-  Stdin.after(6m, "n")
+  Stdin.after(3m, "n ")
+  Stdin.after(6m, "n ")
   Stdin.after(6m + 5s, "q")
   Stdin.after(6m + 6s, "y")
   expect main() == 0
@@ -66,13 +65,13 @@ fn finish_episode_7(keys: Str) {
 }
 
 test "Ctrl-C leaves a finished episode's report once, even while q is asking" {
-  finish_episode_7(each("", "n", "nq", "nc"))
+  finish_episode_7(each("", "n ", "n q", "nc"))
   Stdin.after(3m + 5s, "\x03")
   expect main() == 130 and left_in_terminal() == quiet_report(7)
 }
 
 test "a signal leaves a finished episode's report once" {
-  finish_episode_7(each("", "nq"))
+  finish_episode_7(each("", "n", "n q"))
   signal = each(unix.SignalKind.term, :int, :hup, :quit)
   Signals.after(3m + 5s, signal)
   _ = main()
@@ -80,7 +79,7 @@ test "a signal leaves a finished episode's report once" {
 }
 
 test "the reports are left even if the terminal's mode can't be put back" {
-  finish_episode_7("nqy")
+  finish_episode_7("n qy")
   Terminal.set_input_mode.answer_next(:done(:normal))
   Terminal.set_input_mode.answer_next(:failed(:other))
   expect main() == 0 and left_in_terminal() == quiet_report(7)

@@ -11,6 +11,16 @@ pub table Wish | project: Project {
   theater      | :theater
 }
 
+pub fn wish_for(episode: Int) -> Wish {
+  match episode % 8 {
+    2 => :lighthouse
+    4 => :ship
+    6 => :robot
+    0 => :theater
+    else => :bed
+  }
+}
+
 // There's no way to make one that can't be solved.
 pub type Puzzle {
   pub readonly wish: Wish,

@@ -16,3 +16,9 @@ test "ties can leave a wish with no par" {
 }
 
 test "all but two props can be tied" { expect par_of(:lighthouse, Prop.all[2..]) == 2 }
+
+test "odd episodes wish for the dog bed, and even ones take turns" {
+  expect [7, 10, 12, 14, 16, 0].map(episode => wish_for(episode))
+    == [:bed, :lighthouse, :ship, :robot, :theater, :theater]
+  expect wish_for(each(1, 3, 5, 9, 4_294_967_295)) == :bed
+}

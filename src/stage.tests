@@ -22,7 +22,7 @@ fn pictures_of(prop: Prop, show: Broadcast) -> List<Spot> {
 
 // The puppy grabs the honey from beside its shelf, and carries it by way of these spots.
 fn with_the_honey(route: [Spot]) -> Broadcast {
-  var show = Broadcast(1)
+  var show = player.untied_show(1)
   player.trot_to(edit show, Spot { x: 3, y: 8 })
   show.apply(:grab_or_drop)
   for spot in route { player.trot_to(edit show, spot) }
@@ -131,7 +131,7 @@ test "wherever the puppy romps, the floor shows each prop where it should" (
   seed: Int,
   romps: [Romp; 6],
 ) {
-  var show = Broadcast(seed)
+  var show = player.untied_show(seed)
   for romp in romps {
     while not show.is_over() and show.stock.carried is none {
       play(edit show, player.next_move(show, romp.prop) else break)

@@ -4,6 +4,7 @@ import extra/tui { Key, Style }
 import ./book
 import ./broadcast { Broadcast }
 import ./finale
+import ./puzzles { Puzzle }
 import ./stage
 import ./studio { Direction }
 
@@ -23,7 +24,10 @@ pub data App {
   earlier_reports: List<Frozen<Text>> = [],
 }
 
-pub fn App.new(episode: Int) -> App { App { episode, show: Broadcast(episode) } }
+pub fn App.new(episode: Int) -> App {
+  puzzle = Puzzle.of(puzzles.wish_for(episode), []) else panic("every wish can be forced")
+  App { episode, show: Broadcast(episode, puzzle) }
+}
 
 // The report of each episode that has been finished in this run, oldest first.
 pub fn App.reports(self) -> List<Frozen<Text>> {
@@ -93,38 +97,42 @@ fn ask_before_quitting(edit app: App) {
   })
 }
 
-const premise = """
-  👩 is about to make a model castle on live television.
-  🐶 is you. You would prefer a dog bed.
-
-  Carry her props off to a den (~~). When she misses one, she'll use another
-  of the same shape or stickiness. When she runs out of those, she'll make
-  the next project in her craft book, and say that she meant to.
-
-  Doom every project above the dog bed, but leave her enough to make it.
-
-    //  is the live shot. If you carry a prop into it, you lose the prop.
-    --  is about to go live. Run, or drop it and look innocent.
-    ··  is what she can see. If she sees a theft, she replans at once.
-        If she doesn't, she wastes time looking. A bark stalls her too.
-
-  If you take too much, drop it where she'll see it.
+fn premise(puzzle: Puzzle) -> Text {
+  wish = puzzle.wish.project.title
   """
+    👩 is about to make a model castle on live television.
+    🐶 is you. You would prefer a {wish}.
+
+    Carry her props off to a den (~~). When she misses one, she'll use another
+    of the same shape or stickiness. When she runs out of those, she'll make
+    the next project in her craft book, and say that she meant to.
+
+    Doom every project above the {wish}, but leave her enough for that.
+
+      //  is the live shot. If you carry a prop into it, you lose the prop.
+      --  is about to go live. Run, or drop it and look innocent.
+      ··  is what she can see. If she sees a theft, she replans at once.
+          If she doesn't, she wastes time looking. A bark stalls her too.
+
+    If you take too much, drop it where she'll see it.
+    """
+}
 
 fn opening_titles(edit app: App) {
   if ui.is_pressed(:char(' ')) or ui.is_pressed(:enter) { app.scene = :studio }
   if ui.is_pressed(:char('c')) { app.scene = :book }
 
+  puzzle = app.show.puzzle
   banner("EPISODE {app.episode}")
   ui.column(height: :fill, padding: (2, 0), () => {
     ui.row(gap: 6, padding: (8, 0), () => {
       ui.text(finale.picture(:castle).join("\n"))
       ui.text("\n\n\nor...")
-      ui.text(finale.picture(:dog_bed).join("\n"), style: Style { color: :yellow })
+      ui.text(finale.picture(puzzle.wish.project).join("\n"), style: Style { color: :yellow })
     })
 
     ui.label("")
-    ui.text(premise)
+    ui.text(premise(puzzle))
   })
 
   key_hints("space go on the air   c craft book   q quit")
@@ -184,7 +192,7 @@ fn closing_credits(edit app: App) {
   quit_at_once()
   if ui.is_pressed(:char('n')) {
     earlier_reports = app.earlier_reports + [app.headed_report()]
-    app = App { ..App(app.episode + 1), scene: :studio, earlier_reports }
+    app = App { ..App(app.episode + 1), earlier_reports }
   }
 }
 

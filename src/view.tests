@@ -62,7 +62,7 @@ test "the floor shows the live shot, the next one and her sight just where they 
   beats: u8,
 ) {
   var screen = live_screen()
-  screen.app.show = Broadcast(seed)
+  screen.app.show = player.untied_show(seed)
   for _ in 0..beats { screen.app.show.apply(:tick) }
   while screen.app.show.director.next is none { screen.app.show.apply(:tick) }
 
@@ -149,7 +149,7 @@ test "however props lie around the puppy, space grabs one that's drawn, as the a
   loot: [(Prop, Direction); 3],
 ) {
   var screen = live_screen()
-  screen.app.show = Broadcast(seed)
+  screen.app.show = player.untied_show(seed)
   for (prop, side) in loot {
     player.steal(edit screen.app.show, [prop], goal: wings.step(side))
   }
@@ -206,6 +206,21 @@ fn line_with(text: Str, words: Str) -> Text {
   text.lines().first_where(line => line.contains(words)) else panic("no line has {words}")
 }
 
+test "the titles name and picture the wish, and the book marks it" {
+  episode = each(1, 2, 4, 6, 8)
+  wish = puzzles.wish_for(episode).project
+  var screen = Screen()
+  screen.app = App(episode)
+  titles = screen.press()
+  expect titles.contains("You would prefer a {wish.title}.")
+  expect titles.contains("dog bed") == (wish == :dog_bed)
+  expect finale.picture(wish).all(row => titles.contains(row.trim()))
+
+  book = screen.press("c")
+  expect book.contains("{wish.title} 🐶") and book.count("🐶") == 1
+  expect screen.press("c").contains("{wish.title} 🐶")
+}
+
 test "the player can see that the castle is doomed before she can" {
   var screen = live_screen()
   player.steal(edit screen.app.show, [:glue, :honey, :tape])
@@ -225,7 +240,9 @@ test "the show ends with the object and the transcript, and n starts another" {
   text = screen.press()
   expect text.contains("TODAY SHE MADE A DOG BED") and text.contains("HER EXCUSES")
   expect screen.press("\x1b[F").contains("one dog bed, exactly as promised")
-  expect screen.press("n").contains("ON AIR 0:00") and screen.app.episode == 2
+  expect screen.press("n").contains("You would prefer a lighthouse.")
+  screen.wait(16)
+  expect screen.press(" ").contains("ON AIR 0:00") and screen.app.episode == 2
 }
 
 test "each episode's report is kept as it was, through a run of them" {
@@ -239,7 +256,7 @@ test "each episode's report is kept as it was, through a run of them" {
     expected.push((["EPISODE {episode}"] + finale.report(screen.app.show)).join("\n"))
     expect screen.app.reports().map(report => report.value) == expected
     _ = screen.press()
-    _ = screen.press("nn")
+    _ = screen.press("nn ")
   }
 }
 
