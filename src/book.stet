@@ -50,6 +50,8 @@ fn part_row(show: Broadcast, part: Part, prop: Prop) {
       ui.label("in hand", style: Style { color: :cyan })
     } else if show.stock.is_stolen(prop) {
       ui.label("stolen!", style: Prospect.doomed.style)
+    } else if show.puzzle.is_tied(prop) {
+      ui.label(stage.marked_as_tied(prop.name), style: Style { dim: true })
     } else {
       ui.label(prop.name, style: Style { dim: true })
     }
@@ -87,11 +89,13 @@ pub fn pages(show: Broadcast) {
     )
   }
 
-  ui.label("  [stolen]  *hers, and too late to steal", style: Style { dim: true })
+  legend = "  [stolen]  {stage.marked_as_tied("tied down")}  *hers, and too late to steal"
+  ui.label(legend, style: Style { dim: true })
 }
 
 fn entry(show: Broadcast, prop: Prop) -> Run {
-  name = "{stage.icon(prop)} {prop.name}"
+  var name = "{stage.icon(prop)} {prop.name}"
+  if show.puzzle.is_tied(prop) { name = stage.marked_as_tied(name) }
   if show.stock.is_stolen(prop) {
     return Run { text: "[{name}]  ", style: Prospect.doomed.style }
   }

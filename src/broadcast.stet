@@ -88,7 +88,11 @@ fn Broadcast.is_safe_to_grab(self, prop: Prop) -> Bool {
   @stock.spot_of(prop) is some(spot) and not @is_in_shot(spot) and not @is_in_shot(@puppy.spot)
 }
 
-// Returns the prop that a grab would get, which is the nearest that's safe to take.
+pub fn Broadcast.untied_within_reach(self) -> List<Prop> {
+  @stock.within_reach(@puppy.spot).filter(prop => not @puzzle.is_tied(prop))
+}
+
+// Returns the prop that a grab would get, which is the nearest that's untied and safe to take.
 pub fn Broadcast.prop_to_grab(self) -> Prop? {
   claim if result is some(prop) {
     rules.is_there_for_the_taking(prop, self)
@@ -96,7 +100,7 @@ pub fn Broadcast.prop_to_grab(self) -> Prop? {
     every prop: Prop { not rules.is_there_for_the_taking(prop, self) }
   }
 
-  @stock.within_reach(@puppy.spot).first_where(prop => @is_safe_to_grab(prop))
+  @untied_within_reach().first_where(prop => @is_safe_to_grab(prop))
 }
 
 pub fn Broadcast.apply(edit self, action: Action) {

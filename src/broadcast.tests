@@ -117,6 +117,25 @@ test "of two props beside it, the puppy gets the one that's off camera" {
   expect show.stock.carried == off_camera
 }
 
+test "space passes over a tied prop underfoot, for one that's a step away" {
+  var show = player.chosen_show(1, :bed, [:honey])
+  shelf = show.stock.homes[Int(Prop.honey)]
+  player.trot_to(edit show, shelf)
+  show.apply(:grab_or_drop)
+  expect show.is_safe_to_grab(:honey) and show.stock.carried is none
+
+  show.place(:wool, Spot { x: shelf.x - 1, y: shelf.y })
+  show.apply(:grab_or_drop)
+  expect show.stock.carried == :wool and show.stock.spot_of(:honey) == shelf
+}
+
+test "she uses a tied prop like any other" {
+  var tied = player.chosen_show(1, :bed, [:tube, :glue]), untied = player.untied_show(1)
+  player.watch_to_the_end(edit tied)
+  player.watch_to_the_end(edit untied)
+  expect tied.presenter == untied.presenter and tied.lines == untied.lines
+}
+
 // Returns an episode in which she has given up on the glue, and so on the castle.
 fn without_glue() -> Broadcast {
   var show = player.untied_show(1)

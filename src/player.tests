@@ -1,13 +1,17 @@
 // A player for the tests, which has only the actions that a person has.
 import ./broadcast { Action, Broadcast }
 import ./props { Prop }
-import ./puzzles { Puzzle }
+import ./puzzles { Puzzle, Wish }
 import ./studio { Spot }
 
 const untied_bed = Puzzle.of(:bed, []) else panic("it has a par")
 
 // An episode in which the puppy wishes for the dog bed, and may take anything.
 pub fn untied_show(seed: Int) -> Broadcast { Broadcast(seed, untied_bed) }
+
+pub fn chosen_show(seed: Int, wish: Wish, tied: [Prop]) -> Broadcast {
+  Broadcast(seed, Puzzle.of(wish, tied) else panic("these ties leave no par"))
+}
 
 fn is_risky(show: Broadcast, spot: Spot) -> Bool {
   show.is_in_shot(spot) or (show.director.next is some(camera) and camera.covers(spot))

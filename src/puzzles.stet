@@ -36,6 +36,12 @@ pub fn Puzzle.of(wish: Wish, tied: [Prop]) -> Puzzle? {
 }
 
 pub fn Puzzle.par(self) -> Int { @solution.size }
+pub fn Puzzle.is_tied(self, prop: Prop) -> Bool { @tied.has(prop) }
+
+// Returns "glue, tube", in alphabetical order, or "none".
+pub fn Puzzle.tied_names(self) -> Text {
+  if @tied.is_empty() { "none" } else { @tied.map(prop => prop.name).sorted().join(", ") }
+}
 
 fn is_spoiled(loot: [Prop], tied: [Prop]) -> Bool { loot.any(prop => tied.has(prop)) }
 

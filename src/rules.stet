@@ -124,6 +124,8 @@ pub spec fn only_a_caught_puppy_has_to_sit(before: Broadcast, after: Broadcast) 
 }
 
 pub spec fn is_there_for_the_taking(prop: Prop, show: Broadcast) -> Bool {
+  if show.puzzle.tied.has(prop) { return false }
+
   (camera, puppy) = (show.director.live, show.puppy.spot)
   spot = show.stock.spot_of(prop) else return false
   spot.distance(puppy) <= 1 and not camera.covers(spot) and not camera.covers(puppy)

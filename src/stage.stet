@@ -28,6 +28,8 @@ pub table icon(prop: Prop) -> Str {
   :honey    => "🍯"
 }
 
+pub fn marked_as_tied(name: Str) -> Text { "\{{name}}" }
+
 // Each kind of ground has a texture as well as colors, so that it can be read without them.
 table Ground  | texture: Str | ink: u8 | paper: u8 {
   floor       | "  "         | 240     | 234
@@ -53,8 +55,8 @@ pub fn draw(edit frame: Frame, show: Broadcast) {
   for spot in studio.spots { draw_ground(edit frame, show, spot) }
   for camera in Camera.all { draw_camera(edit frame, show, camera) }
 
-  // A grab takes the first prop in a heap, so that one is drawn on top.
-  for prop in reverse Prop.all {
+  // A grab takes the first untied prop in a heap, so that one is drawn on top.
+  for prop in reverse Prop.all.sorted_by(other => show.puzzle.is_tied(other)) {
     draw_label(edit frame, show, prop)
     if show.stock.spot_of(prop) is some(spot) { draw_icon(edit frame, show, spot, icon(prop)) }
   }
@@ -144,7 +146,7 @@ fn draw_icon(edit frame: Frame, show: Broadcast, spot: Spot, picture: Str) {
 fn draw_label(edit frame: Frame, show: Broadcast, prop: Prop) {
   home = show.stock.homes[Int(prop)]
   color: Color = if show.stock.spot_of(prop) == home { :numbered(230) } else { :numbered(243) }
-  label = " {prop.name} "
+  label = if show.puzzle.is_tied(prop) { marked_as_tied(prop.name) } else { " {prop.name} " }
   frame.put(home.x * 2 + 1 - label.size / 2, home.y - 1, label, Style {
     color,
     background: :numbered(Ground.shelf.paper),

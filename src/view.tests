@@ -221,6 +221,40 @@ test "the titles name and picture the wish, and the book marks it" {
   expect screen.press("c").contains("{wish.title} 🐶")
 }
 
+test "the advice says that a prop is tied, and one that's dropped on it is drawn on top" {
+  (tied, loose) = each((Prop.honey, Prop.tape), (Prop.tape, Prop.honey))
+  var screen = live_screen()
+  screen.app.show = player.chosen_show(1, :bed, [tied])
+  shelf = screen.app.show.stock.homes[Int(tied)]
+  player.trot_to(edit screen.app.show, Spot { x: shelf.x, y: shelf.y + 1 })
+  if tied == :honey { expect screen.app.show.puppy.spot == Spot { x: 3, y: 8 } }
+  text = screen.press()
+  expect text.contains("The {tied.title} is tied down.") and screen.press(" ") == text
+
+  player.steal(edit screen.app.show, [loose], goal: shelf)
+  player.trot_to(edit screen.app.show, Spot { x: shelf.x, y: shelf.y + 1 })
+  while not screen.app.show.is_in_shot(shelf) { screen.wait(1) }
+  expect screen.press().contains("The {loose.title}! But wait")
+  while screen.app.show.is_in_shot(shelf) { screen.wait(1) }
+  row = row_of(screen.press(), shelf)
+  expect row.contains(stage.icon(loose)) and not row.contains(stage.icon(tied))
+  expect screen.press(" ").contains("You have the {loose.title}!")
+}
+
+test "the shelves and the craft book mark just the tied props" {
+  tied = each([Prop.glue, :baguette][..], Prop.all[2..])
+  var screen = live_screen()
+  screen.app.show = player.chosen_show(1, :lighthouse, tied)
+  (floor, book) = (screen.press(), screen.press("c"))
+  for prop in Prop.all {
+    shelf = floor.lines()[screen.app.show.stock.homes[Int(prop)].y]
+    expect shelf.contains("\{{prop.name}}") == tied.has(prop)
+    expect book.contains("\{{stage.icon(prop)} {prop.name}}") == tied.has(prop)
+  }
+
+  expect line_with(floor, "mortar").ends_with(`{glue}`) and book.contains(`{tied down}`)
+}
+
 test "the player can see that the castle is doomed before she can" {
   var screen = live_screen()
   player.steal(edit screen.app.show, [:glue, :honey, :tape])
