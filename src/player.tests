@@ -2,6 +2,7 @@
 import ./broadcast { Action, Broadcast }
 import ./props { Prop }
 import ./puzzles { Puzzle, Wish }
+import ./rehearsal
 import ./studio { Spot }
 
 const untied_bed = Puzzle.of(:bed, []) else panic("it has a par")
@@ -13,25 +14,10 @@ pub fn chosen_show(seed: Int, wish: Wish, tied: [Prop]) -> Broadcast {
   Broadcast(seed, Puzzle.of(wish, tied) else panic("these ties leave no par"))
 }
 
-fn is_risky(show: Broadcast, spot: Spot) -> Bool {
-  show.is_in_shot(spot) or (show.director.next is some(camera) and camera.covers(spot))
-}
-
 // Returns the next move in hiding a prop, or none once it's in a den or the presenter has it.
 // With a `goal`, it leaves the prop there and not in a den.
 pub fn next_move(show: Broadcast, prop: Prop, goal: Spot? = none) -> Action? {
-  here = show.puppy.spot
-  if show.stock.carried is not none {
-    if here.is_hidden() or here == goal or is_risky(show, here) { return :grab_or_drop }
-    den = Spot { x: if here.x < 13 { 3 } else { 23 }, y: 12 }
-    (direction, next) = try here.way_to(goal else den)
-    return if is_risky(show, next) { :tick } else { :trot(direction) }
-  }
-
-  spot = try show.stock.in_the_open(prop)
-  if spot == goal { return none }
-  if here.way_to(spot) is some((direction, _)) { return :trot(direction) }
-  if is_risky(show, here) { :tick } else { :grab_or_drop }
+  rehearsal.next_move(show, prop, goal else rehearsal.nearest_den(show.puppy.spot))
 }
 
 // It goes at half of the puppy's top speed, which is about what a person manages.

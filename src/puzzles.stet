@@ -25,17 +25,29 @@ pub fn wish_for(episode: Int) -> Wish {
 pub type Puzzle {
   pub readonly wish: Wish,
   pub readonly tied: List<Prop>,
-  // One of the smallest sets of untied props whose absence grants the wish.
-  solution: List<Prop>,
+  pub readonly par: Int,
+  // The smallest sets of untied props whose absence grants the wish.
+  pub readonly solutions: List<List<Prop>>,
 }
 
 // Returns none if these ties leave the wish with no par.
-pub fn Puzzle.of(wish: Wish, tied: [Prop]) -> Puzzle? {
-  allowed = winning_sets(wish).filter(loot => not is_spoiled(loot, tied))
-  Puzzle { wish, tied, solution: try allowed.min_by(loot => loot.size) }
+pub fn Puzzle.of(wish: Wish, tied: [Prop]) -> Puzzle? { solve(wish, tied, winning_sets(wish)) }
+
+fn solve(wish: Wish, tied: [Prop], winning: [List<Prop>]) -> Puzzle? {
+  allowed = winning.filter(loot => not is_spoiled(loot, tied))
+  par = try allowed.min_by(loot => loot.size)?.size
+  Puzzle { wish, tied, par, solutions: allowed.filter(loot => loot.size == par) }
 }
 
-pub fn Puzzle.par(self) -> Int { @solution.size }
+// Returns every puzzle whose two ties spoil one of the wish's smallest winning sets.
+pub fn with_two_ties(wish: Wish) -> List<Puzzle> {
+  winning = winning_sets(wish)
+  untied = solve(wish, [], winning) else panic("every wish can be forced")
+  subsets(Prop.all)
+    .filter(tied => tied.size == 2 and untied.solutions.any(loot => is_spoiled(loot, tied)))
+    .filter_map(tied => solve(wish, tied, winning))
+}
+
 pub fn Puzzle.is_tied(self, prop: Prop) -> Bool { @tied.has(prop) }
 
 // Returns "glue, tube", in alphabetical order, or "none".

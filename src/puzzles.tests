@@ -1,4 +1,4 @@
-fn par_of(wish: Wish, tied: [Prop]) -> Int? { Puzzle.of(wish, tied)?.par() }
+fn par_of(wish: Wish, tied: [Prop]) -> Int? { Puzzle.of(wish, tied)?.par }
 
 test "ties can raise par" {
   expect par_of(:bed, []) == 5
@@ -21,4 +21,10 @@ test "odd episodes wish for the dog bed, and even ones take turns" {
   expect [7, 10, 12, 14, 16, 0].map(episode => wish_for(episode))
     == [:bed, :lighthouse, :ship, :robot, :theater, :theater]
   expect wish_for(each(1, 3, 5, 9, 4_294_967_295)) == :bed
+}
+
+test "two ties for the lighthouse have exactly one of its three possible towers" {
+  pairs = with_two_ties(:lighthouse).map(puzzle => puzzle.tied)
+  expect pairs.all(tied => tied.size == 2 and tied.count(prop => prop.shape == :long) == 1)
+  expect Set.of(pairs).size == 3 * 11
 }

@@ -5,6 +5,7 @@ import ./book
 import ./broadcast { Broadcast }
 import ./finale
 import ./puzzles { Puzzle }
+import ./rehearsal
 import ./stage
 import ./studio { Direction }
 
@@ -25,7 +26,7 @@ pub data App {
 }
 
 pub fn App.new(episode: Int) -> App {
-  puzzle = Puzzle.of(puzzles.wish_for(episode), []) else panic("every wish can be forced")
+  puzzle = rehearsal.puzzle_for(episode, puzzles.wish_for(episode))
   App { episode, show: Broadcast(episode, puzzle) }
 }
 
@@ -103,18 +104,15 @@ fn premise(puzzle: Puzzle) -> Text {
     👩 is about to make a model castle on live television.
     🐶 is you. You would prefer a {wish}.
 
-    Carry her props off to a den (~~). When she misses one, she'll use another
-    of the same shape or stickiness. When she runs out of those, she'll make
-    the next project in her craft book, and say that she meant to.
-
-    Doom every project above the {wish}, but leave her enough for that.
-
-      //  is the live shot. If you carry a prop into it, you lose the prop.
+    Carry her props off to a den (~~). She'll use others of the same shape or
+    stickiness, and then move down her craft book. Doom just the projects above
+    your wish. If you take too much, drop it where she'll see it.
+    //  is the live shot. If you carry a prop into it, you lose the prop.
       --  is about to go live. Run, or drop it and look innocent.
       ··  is what she can see. If she sees a theft, she replans at once.
           If she doesn't, she wastes time looking. A bark stalls her too.
 
-    If you take too much, drop it where she'll see it.
+    Par is {puzzle.par}. Tied down: {puzzle.tied_names()}.
     """
 }
 

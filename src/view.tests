@@ -5,7 +5,9 @@ import ./studio { Spot }
 
 type Screen { app: App, session: ui.Session }
 
-fn Screen.new() -> Screen { Screen { app: App(1), session: ui.Session.new((80, 24)) } }
+fn Screen.new() -> Screen {
+  Screen { app: App { episode: 1, show: player.untied_show(1) }, session: ui.Session.new((80, 24)) }
+}
 
 // Types these keys, and returns what's on the screen.
 fn Screen.press(edit self, keys: Str = "") -> Text {
@@ -221,6 +223,16 @@ test "the titles name and picture the wish, and the book marks it" {
   expect screen.press("c").contains("{wish.title} 🐶")
 }
 
+test "the titles give par and name the tied props, however many there are" {
+  var screen = Screen()
+  screen.app.show = player.chosen_show(1, :bed, [:tube, :glue])
+  expect screen.press().contains("Par is 6. Tied down: glue, tube.")
+
+  screen.app.show = player.chosen_show(1, :lighthouse, Prop.all[2..])
+  text = screen.press()
+  expect Prop.all[2..].all(prop => text.contains(prop.name)) and not text.contains("…")
+}
+
 test "the advice says that a prop is tied, and one that's dropped on it is drawn on top" {
   (tied, loose) = each((Prop.honey, Prop.tape), (Prop.tape, Prop.honey))
   var screen = live_screen()
@@ -282,7 +294,8 @@ test "the show ends with the object and the transcript, and n starts another" {
 test "each episode's report is kept as it was, through a run of them" {
   var screen = live_screen(), expected = List<Text>()
   for episode in 1..=12 {
-    if episode % 2 == 0 { player.steal(edit screen.app.show, [:glue, :honey, :tape]) }
+    loot = screen.app.show.puzzle.solutions[0]
+    if episode % 2 == 0 { player.steal(edit screen.app.show, loot) }
     _ = screen.press("bqn")
     expect screen.app.reports().map(report => report.value) == expected
 

@@ -1,0 +1,64 @@
+// Chooses an episode's tied props, by having an understudy play it first.
+//
+// A par isn't enough to make an episode winnable. Some shelves are in two cameras' shots, and the
+// director may cut between those two until she has picked up a prop that the puppy needed.
+import random
+import ./broadcast { Action, Broadcast }
+import ./props { Prop }
+import ./puzzles { Puzzle, Wish }
+import ./studio { Spot }
+
+// That's four steps a second, which is about what a person manages.
+const beats_per_move = 2
+
+pub fn puzzle_for(episode: Int, wish: Wish) -> Puzzle {
+  // Stream 0 decides the shelves and the camera work.
+  var rng = random.stream(episode, 1), candidates = puzzles.with_two_ties(wish)
+  rng.shuffle(edit candidates)
+
+  // If the understudy loses whatever is tied, no pair is known to be better than the first.
+  candidates.first_where(puzzle => can_win_at_par(episode, puzzle)) else candidates[0]
+}
+
+fn can_win_at_par(episode: Int, puzzle: Puzzle) -> Bool {
+  puzzle.solutions.any(loot => wins_by_hiding(loot, Broadcast(episode, copy puzzle)))
+}
+
+fn wins_by_hiding(loot: [Prop], take show: Broadcast) -> Bool {
+  for prop in loot {
+    while not show.is_over()
+        and next_move(show, prop, nearest_den(show.puppy.spot)) is some(action) {
+      if show.puppy.can_bark() { show.apply(:bark) }
+      show.apply(action)
+      for _ in 0..beats_per_move { show.apply(:tick) }
+    }
+
+    if not show.stock.is_stolen(prop) { return false }
+  }
+
+  while not show.is_over() { show.apply(:tick) }
+  show.is_won()
+}
+
+pub fn nearest_den(spot: Spot) -> Spot {
+  Spot { x: if spot.x < 13 { 3 } else { 23 }, y: 12 }
+}
+
+// Returns the next move in carrying a prop to `goal`, or none once it's there, in a den or hers.
+pub fn next_move(show: Broadcast, prop: Prop, goal: Spot) -> Action? {
+  here = show.puppy.spot
+  if show.stock.carried is not none {
+    if here.is_hidden() or here == goal or is_risky(show, here) { return :grab_or_drop }
+    (direction, next) = try here.way_to(goal)
+    return if is_risky(show, next) { :tick } else { :trot(direction) }
+  }
+
+  spot = try show.stock.in_the_open(prop)
+  if spot == goal { return none }
+  if here.way_to(spot) is some((direction, _)) { return :trot(direction) }
+  if is_risky(show, here) { :tick } else { :grab_or_drop }
+}
+
+fn is_risky(show: Broadcast, spot: Spot) -> Bool {
+  show.is_in_shot(spot) or (show.director.next is some(camera) and camera.covers(spot))
+}
