@@ -32,6 +32,10 @@ pub type Broadcast {
   pub readonly time: Duration = 0s,
   // All that she has said.
   pub readonly lines: List<Line>,
+  // Each prop that the puppy has grabbed, even if it has since dropped or lost it.
+  pub readonly taken: List<Prop> = [],
+  // Whether she or the viewers have seen a prop grabbed or carried.
+  pub readonly was_seen: Bool = false,
   // Varies her wording from one episode to the next.
   first_turn: u8,
 }
@@ -77,6 +81,15 @@ pub fn Broadcast.is_in_shot(self, spot: Spot) -> Bool { @director.live.covers(sp
 pub fn Broadcast.excuses(self) -> List<Line> { @lines.filter(line => line.remark.is_excuse) }
 
 pub fn Broadcast.is_won(self) -> Bool { @is_over() and @plan().project == @puzzle.wish.project }
+pub fn Broadcast.took(self) -> Int { Prop.all.count(prop => @taken.has(prop)) }
+
+pub fn Broadcast.stars(self) -> Int {
+  if @is_won() { 1 + Int(@took() <= @puzzle.par) + Int(not @was_seen) } else { 0 }
+}
+
+pub fn Broadcast.tally(self) -> Text {
+  "took {@took()}, par {@puzzle.par}, {if @was_seen { "seen" } else { "unseen" }}"
+}
 
 // The props that she's counting on and that haven't been stolen.
 pub fn Broadcast.obtainable(self) -> List<Prop> {
@@ -184,6 +197,9 @@ pub fn Broadcast.apply(edit self, action: Action) {
   // These come last, so that they judge the same scene that the player is about to see.
   @catch_thief()
   @let_her_glance()
+
+  // Her glance passes over a prop that she has already given up on, but that still counts as seen.
+  if @stock.carried is not none and @presenter.sees(@puppy.spot) { @was_seen = true }
 }
 
 fn Broadcast.grab_or_drop(edit self) {
@@ -220,8 +236,12 @@ fn Broadcast.grab_or_drop(edit self) {
   } else if @prop_to_grab() is some(prop) {
     spot = @stock.spot_of(prop) else panic("it's within reach")
     @stock.grab(prop)
+    @taken.push_unique(prop)
     before = @plan()
-    if @presenter.witness_theft(prop, spot) is some(event) { @narrate(event, before) }
+    if @presenter.witness_theft(prop, spot) is some(event) {
+      @was_seen = true
+      @narrate(event, before)
+    }
   }
 }
 
@@ -253,6 +273,7 @@ fn Broadcast.catch_thief(edit self) {
 
   @stock.return_to_shelf()
   @puppy.sit_in_disgrace()
+  @was_seen = true
   before = @plan()
   event = @presenter.hear_of_rescue(prop, @stock.homes[Int(prop)])
   @narrate(event, before)

@@ -96,6 +96,7 @@ test "she sees a prop go from the edge of her sight, though the puppy is just be
   expect show.stock.carried == :carton and not show.presenter.sees(show.puppy.spot)
   expect show.presenter.mind.misses(:carton) and show.plan().cast[0] == :shoebox
   expect show.excuses() is [line] and line.remark.text.contains("big carton")
+  expect show.tally() == "took 1, par 5, seen"
 }
 
 // Moves a prop without the puppy's help, and without any time passing.
@@ -175,6 +176,27 @@ test "a lost prop stays lost if it's put back where she never looks" {
   expect show.plan().project == :ship
 }
 
+test "she sees the puppy carry a prop that she has given up on, though she says nothing" {
+  var show = player.untied_show(1)
+  show.place(:glue, show.puppy.spot)
+  expect show.presenter.witness_theft(:glue, studio.workplace) == :saw_taken(:glue)
+  show.apply(:grab_or_drop)
+  player.trot_to(edit show, Spot { x: 9, y: 8 })
+  expect show.stock.carried == :glue and not show.was_seen
+
+  show.apply(:bark)
+  expect show.presenter.sees(show.puppy.spot) and show.was_seen
+  expect show.lines.all(line => not line.remark.text.contains("glue"))
+}
+
+test "a bark, or being seen with an empty mouth, costs nothing" {
+  var show = player.untied_show(1)
+  player.trot_to(edit show, Spot { x: 13, y: 8 })
+  show.apply(:bark)
+  expect show.is_in_shot(show.puppy.spot) and show.presenter.sees(show.puppy.spot)
+  expect show.tally() == "took 0, par 5, unseen"
+}
+
 test "a bark turns her toward the puppy, and needs an excuse" {
   var show = player.untied_show(1)
   show.apply(:bark)
@@ -237,6 +259,7 @@ fn checked_apply(edit show: Broadcast, action: Action) {
   (was, had, said) = (copy show.presenter.mind, show.stock.carried, show.lines.size)
   watched =
     Prop.all.filter(prop => show.stock.spot_of(prop) is some(spot) and show.presenter.sees(spot))
+  (taken, was_seen) = (Set.of(show.taken), show.was_seen)
   show.apply(action)
   her = show.presenter
   new_excuses =
@@ -256,6 +279,12 @@ fn checked_apply(edit show: Broadcast, action: Action) {
       expect new_excuses.contains(prop.title)
     }
   }
+
+  is_first_grab = had is none and show.stock.carried is some(prop) and not taken.has(prop)
+  expect show.took() == taken.size + Int(is_first_grab)
+  is_spotted = show.stock.carried is some(prop) and (watched.has(prop) or her.sees(show.puppy.spot))
+  expect show.was_seen
+    == (was_seen or show.puppy.is_in_disgrace() or (is_spotted and not show.is_over()))
 
   if show.stock.carried is not none { expect not show.is_in_shot(show.puppy.spot) }
   if had is none and action != :grab_or_drop { expect show.stock.carried is none }

@@ -17,6 +17,7 @@ pub fn report(show: Broadcast) -> List<Text> {
   if leftovers(show) is some(sentence) { lines.append(wrapped(sentence, report_columns)) }
 
   lines.append(verdict(project, show.puzzle.wish))
+  lines.append(score(show))
   lines.append(["", "HER EXCUSES"])
   excuses = show.excuses()
   if excuses.is_empty() { lines.push("She didn't need any. What a good dog.") }
@@ -76,6 +77,12 @@ fn verdict(made: Project, wish: Wish) -> List<Text> {
   }
 
   [losing_joke(made), "You wished for a {wish.project.title}, but {mistake}."]
+}
+
+fn score(show: Broadcast) -> List<Text> {
+  puzzle = show.puzzle
+  wrapped("Wish: {puzzle.wish.project.title}. Tied down: {puzzle.tied_names()}.", report_columns)
+    + ["Stars: {show.stars()} of 3 ({show.tally()})."]
 }
 
 table winning_joke(wish: Wish) -> Str {

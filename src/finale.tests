@@ -1,5 +1,6 @@
 import ./player
 import ./props { Prop }
+import ./studio { Spot }
 
 fn episode_without(loot: [Prop], seed: Int = 1) -> Broadcast {
   var show = player.untied_show(seed)
@@ -40,6 +41,88 @@ test "a loser is told whether they left her too much or too little" {
     == "You wished for a robot, but left her enough for a lighthouse."
   expect verdict(each(Project.robot, :dog_bed, :sculpture), :lighthouse)[1]
     == "You wished for a lighthouse, but she gave up on something it needed."
+}
+
+// The verdict's last line, and those under it.
+fn outcome(take show: Broadcast) -> List<Text> {
+  player.watch_to_the_end(edit show)
+  lines = report(show)
+  end = lines.find("HER EXCUSES") else panic("it has a transcript")
+  lines[end - 4..end - 1]
+}
+
+// The puppy has barked once and hidden two props unseen, dropping one of them on the way. The test
+// player doesn't dodge her, so this is an episode where their paths don't cross.
+fn lighthouse_at_par() -> Broadcast {
+  var show = player.chosen_show(5, :lighthouse, [:tube, :glue])
+  show.apply(:bark)
+  player.steal(edit show, [:roll], goal: Spot { x: 1, y: 11 })
+  player.steal(edit show, [:roll, :baguette])
+  show
+}
+
+fn grab_the_wool(edit show: Broadcast) {
+  player.trot_to(edit show, show.stock.homes[Int(Prop.wool)])
+  while show.prop_to_grab() != :wool or show.presenter.sees(show.puppy.spot) {
+    expect not show.is_over()
+    show.apply(:tick)
+  }
+
+  show.apply(:grab_or_drop)
+}
+
+test "an unseen win at par gets three stars" {
+  var show = lighthouse_at_par()
+  player.watch_to_the_end(edit show)
+  expect show.plan().cast.has(:tube) and show.plan().cast.has(:glue)
+  expect outcome(show) == [
+    "A spot of light to chase, and it comes around all night. YOU WIN!",
+    "Wish: lighthouse. Tied down: glue, tube.",
+    "Stars: 3 of 3 (took 2, par 2, unseen).",
+  ]
+}
+
+test "a prop that's put straight back still costs the star for par" {
+  var show = lighthouse_at_par()
+  grab_the_wool(edit show)
+  show.apply(:grab_or_drop)
+  expect outcome(show)[2] == "Stars: 2 of 3 (took 3, par 2, unseen)."
+}
+
+test "being caught on camera costs another" {
+  var show = lighthouse_at_par()
+  grab_the_wool(edit show)
+  while not show.is_over() and not show.puppy.is_in_disgrace() {
+    expect not show.was_seen
+    show.apply(:tick)
+  }
+
+  expect outcome(show)[2] == "Stars: 1 of 3 (took 3, par 2, seen)."
+}
+
+test "a dog bed that wasn't wished for gets no stars" {
+  var show = player.chosen_show(1, :ship, [])
+  player.steal(edit show, [:glue, :honey, :tape, :paper])
+  while not show.is_over() and not show.was_seen {
+    show.apply(player.next_move(show, :pancake, goal: show.presenter.spot) else :tick)
+    show.apply(:tick)
+  }
+
+  player.steal(edit show, [:pancake])
+  player.watch_to_the_end(edit show)
+  expect show.plan().project == :dog_bed and not report(show).join(" ").contains("YOU WIN")
+  expect outcome(show) == [
+    "You wished for a pirate ship, but she gave up on something it needed.",
+    "Wish: pirate ship. Tied down: none.",
+    "Stars: 0 of 3 (took 5, par 3, seen).",
+  ]
+}
+
+test "a long list of tied props is wrapped" {
+  expect score(player.chosen_show(1, :lighthouse, Prop.all[2..]))[..2] == [
+    "Wish: lighthouse. Tied down: baguette, ball, carton, cloth, cushion, glue,",
+    "honey, pancake, paper, shoebox, tape, wool.",
+  ]
 }
 
 fn check_transcript(show: Broadcast) {

@@ -24,7 +24,7 @@ fn can_win_quietly(show: Broadcast, loot: [Prop]) -> Bool {
   if loot.is_empty() {
     var rest = copy show
     player.watch_to_the_end(edit rest)
-    return rest.plan().project == show.puzzle.wish.project
+    return rest.is_won() and rest.took() == show.puzzle.par
   }
 
   loot.all(prop => show.stock.has(prop)) and loot.any(first => {

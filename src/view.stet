@@ -113,6 +113,8 @@ fn premise(puzzle: Puzzle) -> Text {
           If she doesn't, she wastes time looking. A bark stalls her too.
 
     Par is {puzzle.par}. Tied down: {puzzle.tied_names()}.
+    A win earns a star, a second if you grab no more different props than par,
+    and a third if neither she nor the camera sees you grab or carry one.
     """
 }
 
@@ -157,7 +159,8 @@ fn run_show(edit app: App) {
 fn on_the_air(edit app: App) {
   if not app.is_asking_to_leave { run_show(edit app) }
 
-  banner("{if app.is_fast { ">> FAST" } else { "ON AIR" }} {broadcast.timestamp(app.show.time)}")
+  pace = if app.is_fast { ">> FAST" } else { "ON AIR" }
+  banner("{pace} {broadcast.timestamp(app.show.time)}", middle: app.show.tally())
   ui.row(height: :fixed(stage.rows), gap: 1, () => {
     ui.canvas(width: :fixed(stage.columns), (edit frame) => stage.draw(edit frame, app.show))
     book.summary(app.show)
@@ -194,9 +197,11 @@ fn closing_credits(edit app: App) {
   }
 }
 
-fn banner(title: Str) {
+fn banner(title: Str, middle: Str = "") {
   ui.row(padding: (1, 0), style: Style { reverse: true, bold: true }, () => {
     ui.label("PUPPY ON THE AIR")
+    ui.spacer()
+    ui.label(middle)
     ui.spacer()
     ui.label(title)
   })

@@ -231,6 +231,7 @@ test "the titles give par and name the tied props, however many there are" {
   screen.app.show = player.chosen_show(1, :lighthouse, Prop.all[2..])
   text = screen.press()
   expect Prop.all[2..].all(prop => text.contains(prop.name)) and not text.contains("…")
+  expect text.contains("A win earns a star") and text.contains("grab or carry one.")
 }
 
 test "the advice says that a prop is tied, and one that's dropped on it is drawn on top" {
@@ -242,6 +243,7 @@ test "the advice says that a prop is tied, and one that's dropped on it is drawn
   if tied == :honey { expect screen.app.show.puppy.spot == Spot { x: 3, y: 8 } }
   text = screen.press()
   expect text.contains("The {tied.title} is tied down.") and screen.press(" ") == text
+  expect text.contains("took 0, par {if tied == :honey { 5 } else { 6 }}, unseen")
 
   player.steal(edit screen.app.show, [loose], goal: shelf)
   player.trot_to(edit screen.app.show, Spot { x: shelf.x, y: shelf.y + 1 })
@@ -251,6 +253,7 @@ test "the advice says that a prop is tied, and one that's dropped on it is drawn
   row = row_of(screen.press(), shelf)
   expect row.contains(stage.icon(loose)) and not row.contains(stage.icon(tied))
   expect screen.press(" ").contains("You have the {loose.title}!")
+  expect screen.press(each("", "f", "q")).contains("took 1, par")
 }
 
 test "the shelves and the craft book mark just the tied props" {
