@@ -2,6 +2,8 @@
 import sockets { FakeSignals }
 import system { FakeEnv, FakeLog, FakeStdin, FakeStdout }
 import unix { FakeTerminal }
+import extra/tui
+import ./broadcast { Broadcast }
 import ./finale
 import ./player
 
@@ -39,7 +41,7 @@ fn left_in_terminal() -> Text {
 
 // What an episode leaves if the puppy does nothing.
 fn quiet_report(episode: Int) -> Text {
-  var show = App(episode).show
+  var show = Broadcast(episode, rehearsal.own_puzzle(episode))
   player.watch_to_the_end(edit show)
   "EPISODE {episode}\n{finale.report(show).join("\n")}\n"
 }
@@ -95,6 +97,59 @@ test "--episode chooses the episode" {
 test "an episode that isn't a number is refused" {
   Env.arguments = ["--episode", each("seven", "-1")]
   expect main() == 2 and Terminal.mode is :normal
+}
+
+fn app_for(arguments: Str) -> App {
+  first_episode(cli.parse<Options>("puppy", arguments.words().list()))
+}
+
+test "a random episode is odd" {
+  for _ in 0..12 { expect app_for("--tied none").episode % 2 == 1 }
+}
+
+test "--wish and --tied can be given together or alone" {
+  expect app_for("--wish ship --tied tape").show.puzzle.par == 5
+  expect app_for("--wish bed --tied tape,tube").show.puzzle.par == 7
+  expect app_for("--episode 4 --tied glue").show.puzzle == Puzzle.of(:ship, [:glue])
+  expect app_for("--episode 4 --wish robot").show.puzzle == rehearsal.puzzle_for(4, :robot)
+  expect app_for("--episode 4 --wish ship").show.puzzle == app_for("--episode 4").show.puzzle
+}
+
+test "a puzzle that can't be played is refused in one line, before the screen is taken" {
+  (arguments, reason) = each(
+    ("--wish robot --tied tube,cloth", "leaves the robot with no par"),
+    ("--episode 2 --tied tube,roll", "leaves the lighthouse with no par"),
+    ("--wish castle", "no wish called castle"),
+    ("--tied glue,glue", "glue is repeated"),
+    ("--tied bone", "no prop called bone"),
+    ("--tied none,glue", "no prop called none"),
+    ("--tied glue,", `no prop called ""`),
+  )
+
+  Env.arguments = arguments.words().map(word => Text(word))
+  expect main() == 2 and Stdout.out.is_empty()
+  expect Terminal.set_input_mode never called
+  expect Log.lines is [line] and line.contains(reason)
+}
+
+test "a chosen puzzle is only for the first episode" {
+  run_as_written()
+  Env.arguments = ["--episode", "3", "--wish", "robot", "--tied", "none"]
+  Stdin.after(1s, " ")
+  Stdin.after(3m, "n")
+  Stdin.after(3m + 2s, "q")
+  expect main() == 0
+
+  // The last screen is played on a terminal emulator, since only its changes were sent.
+  var screen = tui.Pane.new(80, 24, 0)
+  _ = screen.push(Stdout.out.cut_bytes("\x1b[?1049l").0)
+  titles = screen.frame(0).text()
+  fourth = app_for("--episode 4").show.puzzle
+  expect titles.contains("You would prefer a pirate ship.")
+  expect titles.contains("Par is {fourth.par}. Tied down: {fourth.tied_names()}.")
+  report = left_in_terminal()
+  expect report.starts_with("EPISODE 3\n") and not report.contains("EPISODE 4")
+  expect report.contains("\nWish: robot. Tied down: none.\n")
 }
 
 test "Ctrl-C isn't a success" {

@@ -11,6 +11,9 @@ import ./studio { Spot }
 // That's four steps a second, which is about what a person manages.
 const beats_per_move = 2
 
+// The puzzle that an episode has unless the player chooses another.
+pub fn own_puzzle(episode: Int) -> Puzzle { puzzle_for(episode, puzzles.wish_for(episode)) }
+
 pub fn puzzle_for(episode: Int, wish: Wish) -> Puzzle {
   // Stream 0 decides the shelves and the camera work.
   var rng = random.stream(episode, 1), candidates = puzzles.with_two_ties(wish)

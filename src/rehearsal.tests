@@ -1,7 +1,5 @@
 import ./player
 
-fn own_puzzle(episode: Int) -> Puzzle { puzzle_for(episode, puzzles.wish_for(episode)) }
-
 test "episode 10 ties just one possible tower, and the same pair each time" {
   tied = own_puzzle(10).tied
   expect [Prop.tube, :roll, :baguette].count(prop => tied.has(prop)) == 1

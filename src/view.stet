@@ -25,8 +25,7 @@ pub data App {
   earlier_reports: List<Frozen<Text>> = [],
 }
 
-pub fn App.new(episode: Int) -> App {
-  puzzle = rehearsal.puzzle_for(episode, puzzles.wish_for(episode))
+pub fn App.new(episode: Int, take puzzle: Puzzle) -> App {
   App { episode, show: Broadcast(episode, puzzle) }
 }
 
@@ -193,7 +192,8 @@ fn closing_credits(edit app: App) {
   quit_at_once()
   if ui.is_pressed(:char('n')) {
     earlier_reports = app.earlier_reports + [app.headed_report()]
-    app = App { ..App(app.episode + 1), earlier_reports }
+    next = app.episode + 1
+    app = App { ..App(next, rehearsal.own_puzzle(next)), earlier_reports }
   }
 }
 

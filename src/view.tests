@@ -212,7 +212,7 @@ test "the titles name and picture the wish, and the book marks it" {
   episode = each(1, 2, 4, 6, 8)
   wish = puzzles.wish_for(episode).project
   var screen = Screen()
-  screen.app = App(episode)
+  screen.app = App(episode, rehearsal.own_puzzle(episode))
   titles = screen.press()
   expect titles.contains("You would prefer a {wish.title}.")
   expect titles.contains("dog bed") == (wish == :dog_bed)
