@@ -106,7 +106,7 @@ fn premise(puzzle: Puzzle) -> Text {
     Carry her props off to a den (~~). She'll use others of the same shape or
     stickiness, and then move down her craft book. Doom just the projects above
     your wish. If you take too much, drop it where she'll see it.
-    //  is the live shot. If you carry a prop into it, you lose the prop.
+      //  is the live shot. If you carry a prop into it, you lose the prop.
       --  is about to go live. Run, or drop it and look innocent.
       ··  is what she can see. If she sees a theft, she replans at once.
           If she doesn't, she wastes time looking. A bark stalls her too.

@@ -223,6 +223,13 @@ test "the titles name and picture the wish, and the book marks it" {
   expect screen.press("c").contains("{wish.title} 🐶")
 }
 
+test "the summary has room for the longest wish, even when it's doomed" {
+  var screen = live_screen()
+  screen.app.show = player.chosen_show(1, :theater, [])
+  player.steal(edit screen.app.show, [:ball, :tape])
+  expect line_with(screen.press(), "puppet theater 🐶").ends_with("doomed")
+}
+
 test "the titles give par and name the tied props, however many there are" {
   var screen = Screen()
   screen.app.show = player.chosen_show(1, :bed, [:tube, :glue])
