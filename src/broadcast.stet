@@ -54,6 +54,25 @@ pub type Broadcast {
   // A prop's shelf never changes.
   claim every method { @stock.homes == (old self).stock.homes }
 
+  // A prop that hasn't been taken is on its shelf until she picks it up, and she never misses it.
+  claim every prop: Prop { not @stock.homes[Int(prop)].is_hidden() }
+  claim every prop: Prop {
+    if not @taken.has(prop) {
+      not @presenter.mind.misses(prop)
+        and (@stock.spot_of(prop) == @stock.homes[Int(prop)] or @presenter.mind.picked_up.has(prop))
+    }
+  }
+
+  // A tied prop is never taken.
+  claim every prop in @puzzle.tied { not @taken.has(prop) }
+
+  // The puzzle never changes, no theft is forgotten, and "seen" never goes back to "unseen".
+  claim every method { identical(@puzzle, (old self).puzzle) }
+  claim every method {
+    every prop in (old self).taken { @taken.has(prop) }
+  }
+  claim every method { @was_seen or not (old self).was_seen }
+
   // Nothing comes off the model.
   claim every method { (old self).presenter.model.is_prefix_of(@presenter.model) }
 
@@ -61,6 +80,8 @@ pub type Broadcast {
   claim every method { (old self).lines.is_prefix_of(@lines) }
 
 pub fn Broadcast.new(seed: Int, take puzzle: Puzzle) -> Broadcast {
+  claim result.taken.is_empty() and not result.was_seen
+
   var rng = random.new(seed)
   layout = stock.shuffled_layout(edit rng)
   first_turn = u8(rng.below(256))
@@ -80,10 +101,26 @@ pub fn Broadcast.plan(self) -> Plan { @presenter.mind.plan }
 pub fn Broadcast.is_in_shot(self, spot: Spot) -> Bool { @director.live.covers(spot) }
 pub fn Broadcast.excuses(self) -> List<Line> { @lines.filter(line => line.remark.is_excuse) }
 
-pub fn Broadcast.is_won(self) -> Bool { @is_over() and @plan().project == @puzzle.wish.project }
+pub fn Broadcast.is_won(self) -> Bool {
+  // Nobody ever wins having taken fewer than par.
+  claim if result { @took() >= @puzzle.par }
+
+  spec left = @presenter.mind.available
+  prove if @plan().project == @puzzle.wish.project { puzzles.grants(@puzzle.wish, left) }
+  prove every prop in @puzzle.tied { left.has(prop) }
+  prove @took() >= Prop.all.count(prop => not left.has(prop))
+
+  @is_over() and @plan().project == @puzzle.wish.project
+}
+
 pub fn Broadcast.took(self) -> Int { Prop.all.count(prop => @taken.has(prop)) }
 
 pub fn Broadcast.stars(self) -> Int {
+  claim 0 <= result <= 3
+  claim (result > 0) == (@presenter.has_finished and @plan().project == @puzzle.wish.project)
+  claim if result > 0 { (result == 3) == (@took() == @puzzle.par and not @was_seen) }
+  claim if result > 0 { (result == 1) == (@took() > @puzzle.par and @was_seen) }
+
   if @is_won() { 1 + Int(@took() <= @puzzle.par) + Int(not @was_seen) } else { 0 }
 }
 
@@ -163,6 +200,8 @@ pub fn Broadcast.apply(edit self, action: Action) {
   claim rules.loot_is_kept_until_dropped_or_caught(old self, action, self)
   claim rules.only_a_caught_puppy_has_to_sit(old self, self)
   claim rules.a_theft_off_camera_succeeds(old self, action, self)
+  claim rules.just_the_grabs_are_counted(old self, self)
+  claim rules.seen_tells_the_truth(old self, self)
 
   if @is_over() { return }
 

@@ -145,3 +145,30 @@ pub spec fn a_theft_off_camera_succeeds(
   if after.stock.carried is some(loot) { return is_there_for_the_taking(loot, before) }
   every prop: Prop { not is_there_for_the_taking(prop, before) }
 }
+
+// A prop counts as taken exactly when it has been in the puppy's mouth.
+pub spec fn just_the_grabs_are_counted(before: Broadcast, after: Broadcast) -> Bool {
+  every prop: Prop {
+    after.taken.has(prop) == (before.taken.has(prop) or after.stock.carried == prop)
+  }
+}
+
+pub proof fn took_never_falls(before: Broadcast, after: Broadcast) {
+  require just_the_grabs_are_counted(before, after)
+
+  claim after.took() >= before.took()
+}
+
+// The puppy comes to be seen exactly when it's caught on camera, or she sees a prop grabbed or
+// carried. What she believes doesn't come into it.
+pub spec fn seen_tells_the_truth(before: Broadcast, after: Broadcast) -> Bool {
+  is_spotted = if after.stock.carried is some(prop) {
+    she_sees_it_grabbed(prop, before, after) or after.presenter.sees(after.puppy.spot)
+  } else {
+    before.stock.carried is some(prop)
+      and is_caught_with(prop, before, after)
+      and after.puppy.is_in_disgrace()
+  }
+
+  after.was_seen == (before.was_seen or (is_spotted and not after.is_over()))
+}

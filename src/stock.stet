@@ -7,6 +7,8 @@ import ./studio { Spot }
 pub type Layout = [Spot; props.count]
 
 pub fn shuffled_layout(edit rng: random.Rng) -> Layout {
+  claim every home in result { not home.is_hidden() }
+
   var layout = [studio.workplace; props.count]
   for at, place in studio.prop_places { layout[at] = place }
   rng.shuffle(edit layout)
