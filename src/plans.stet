@@ -74,14 +74,8 @@ pub fn closest(available: [Prop]) -> Project {
   claim is_closest(result, available)
   claim every other: Project { is_closest(other, available) == (other == result) }
 
-  chosen = Project.all.first_where(project => can_finish(project, available))
+  Project.all.first_where(project => can_finish(project, available))
     else panic("a sculpture needs no props")
-  prove is_closest(chosen, available)
-  prove every other: Project {
-    other == chosen or other.is_closer_than(chosen) or chosen.is_closer_than(other)
-  }
-
-  chosen
 }
 
 // The castle that was promised to the viewers.

@@ -132,7 +132,6 @@ proof fn order_is_ignored(wish: Wish, left: [Prop]) {
   claim grants(wish, all_but(all_but(left)))
 
   tidy = all_but(all_but(left))
-  prove every prop: Prop { left.has(prop) == tidy.has(prop) }
   prove every project: Project, cast: List<Prop> {
     plans.is_cast(cast, project.parts(), left) == plans.is_cast(cast, project.parts(), tidy)
   }
