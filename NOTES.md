@@ -1,5 +1,11 @@
 # Notes
 
+## Open question
+- What should an episode do if no pair of ties is known to leave time to win? The cameras can stay
+  on a shelf until she has emptied it, and the camera work mustn't change. Among episodes 0 to
+  10,000 that's so for 6794, for 271 with `--wish lighthouse`, and for both with `--wish ship`. For
+  now they start anyway, with a true par.
+
 ## Rules that must always hold
 1. The presenter is always making the closest project that she can finish with the props that she
    believes are available.
@@ -27,9 +33,10 @@
 - The player wins exactly when she finishes the wish. A loser's verdict names the wish, and says
   whether she had enough left for a closer project, or had given up on something that it needed.
 - An episode's number and wish decide its two tied props. They spoil at least one of the smallest
-  winning sets, and leave the episode winnable. Episodes 1 to 40 have at least twelve different
-  pairs, and each can be won at par at four steps a second. The shelves and the camera work depend
-  on neither the wish nor the ties.
+  winning sets, and leave the episode winnable. The pair is the first, in a shuffled order, with
+  which a simulated puppy wins at par, barking and taking four steps a second. Episodes 1 to 40 can
+  all be won at par at that pace, and have at least twelve different pairs. The shelves and the
+  camera work depend on neither the wish nor the ties.
 - Space passes over a tied prop, and a prop that's dropped on one is drawn on top. If only tied
   props are within reach of an empty mouth, the advice says so, unless the puppy is in disgrace.
 - The shelves and the craft book put a tied prop in braces, as in {glue}, for the whole episode.
@@ -41,6 +48,7 @@
 - The report's line of tied props is wrapped like the rest of it, if `--tied` makes it too long.
 - `--wish` and `--tied` apply only to the run's first episode. An unknown name, a repeated prop or
   ties that leave no par are refused before the screen is taken, with one line and status 2.
+  Chosen ties only need a par, and may leave too little time to win.
 - "Closest" means closest to the castle that she promised, and not to her latest plan: the more of
   the castle's parts a project has a use for, the closer it is. Ties go by the order of her craft
   book. So if a lost prop turns up, she goes back toward the castle.

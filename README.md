@@ -1,20 +1,26 @@
 # Puppy on the Air
 
 A television presenter is making a model castle. You are the studio puppy, and would prefer a dog
-bed. Carry off her props while the live camera points elsewhere, and she'll improvise:
+bed, or on some days a lighthouse, a pirate ship, a robot or a puppet theater. Carry off her props
+while the live camera points elsewhere, and she'll improvise:
 
 > And the glue is... not here. Good! Glue is for people who lack confidence. For the mortar, I
 > always use the honey. Just as sticky!
 
 An episode takes about three minutes, and ends with her finished object and a transcript of her
-excuses. `n` then starts the next. When you quit, even by Ctrl-C, the report of every episode that
-you finished is left in your terminal.
+excuses. `n` then opens the next one's titles. When you quit, even by Ctrl-C, the report of every
+episode that you finished is left in your terminal.
 
 ## Running it
 
     stet build
-    tmp/main                # a random episode
-    tmp/main --episode 7    # the same shelves every time
+    tmp/main                    # a random episode, which wishes for the dog bed
+    tmp/main --episode 7        # the same shelves and puzzle every time
+    tmp/main --wish ship        # or bed, lighthouse, robot or theater
+    tmp/main --tied glue,tube   # any shelf names, or none
+
+The options can be combined. `--wish` and `--tied` apply only to the first episode, and ties that
+leave the wish with no par are refused.
 
 It needs a terminal of at least 80 by 24 that can show emoji.
 
@@ -29,8 +35,12 @@ It needs a terminal of at least 80 by 24 that can show emoji.
 
 Hide props in a den (`~~`). Keep them out of the live shot (`//`) and the next one (`--`). Her sight
 is the dots. She makes the first project in her book that she believes she can finish, so doom all
-that are above the dog bed. That takes five well-chosen thefts. Steal too much, and the cat gets a
-basket.
+that are above your wish (🐶). Steal too much, and the cat gets a basket.
+
+Each episode has two props tied to their shelves, marked as in `{glue}`, which she can use and you
+can't take. Par is the fewest thefts that will do. A win gets one star, a second if you grabbed no
+more different props than par, and a third if neither she nor the live camera ever saw you grab or
+carry one.
 
 ## What's proved
 
@@ -67,10 +77,21 @@ Whatever the puppy does:
 - While the show is on, the puppy never takes or keeps a prop in the live shot. If it's caught, it
   has to sit, the prop goes back on its shelf, and she knows that. Nothing else makes it sit.
 - A puppy with an empty mouth that isn't sitting gets a prop whenever it grabs, if the show is on,
-  one is within a step of it, and both are out of the live shot.
+  an untied one is within a step of it, and both are out of the live shot.
 - A camera is marked as next before it goes live, and only the passing of time changes the cameras.
 - A bark turns her toward the puppy, and adds three seconds' worth of beats to her wait. Until her
   wait is over she doesn't walk, search, build or finish, though she still sees.
+
+**Par, ties and stars**
+- Every puzzle has a true par: the absence of some set of that many untied props makes the wish her
+  closest project, and nobody ever wins having taken fewer.
+- Ties are found to leave no par only if no set of untied props would do.
+- A tied prop stays on its shelf until she picks it up.
+- A prop counts as taken exactly when it has been in the puppy's mouth, so took never falls.
+- The puppy starts unseen, and is seen from the moment that it's caught on camera or she sees a prop
+  grabbed or carried, while the show is on. Nothing else makes it seen, and that's never undone.
+- There are stars exactly when she has finished the wish: three if it was at par and unseen, one if
+  it was neither, and otherwise two.
 
 **The transcript**
 - No line is lost or rewritten once it has been recorded, and nothing changes after the show ends.
@@ -102,7 +123,11 @@ parts in her book. They don't rule out a panic.
 - That she can walk to every open spot, faces the way that she walks, and builds at the table.
 - That a prop in a den changes nothing that she does or says until she looks for it.
 - That she always finds some project (for all 16,384 sets of props), that the show ends wherever
-  the props are left, and that a player has time to win it.
+  the props are left, and that a player has time to win episodes 1 to 40 at par. NOTES.md has an
+  open question about a very few later ones.
+- Which wish an episode has, and that its two ties spoil one of the smallest winning sets.
+- What `--wish` and `--tied` accept, and that they only apply to the first episode.
+- The verdicts and their hints, and how the wish, the ties, par and the stars are shown and printed.
 - What she says, that each mishap and change of plan gets an excuse, and that the printed
   transcript has them all.
 - That a carried prop is drawn on the first side that will do, and left off only if none will.
