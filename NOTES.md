@@ -2,9 +2,9 @@
 
 ## Open question
 - What should an episode do if no pair of ties is known to leave time to win? The cameras can stay
-  on a shelf until she has emptied it, and the camera work mustn't change. Among episodes 0 to
-  10,000 that's so for 6794, for 271 with `--wish lighthouse`, and for both with `--wish ship`. For
-  now they start anyway, with a true par.
+  on a shelf until she has emptied it, and the camera work mustn't change. For now it starts anyway,
+  with a true par. Of episodes 0 to 10,000 with each wish, the only one with no known win is
+  `--episode 271 --wish lighthouse`.
 
 ## Rules that must always hold
 1. The presenter is always making the closest project that she can finish with the props that she

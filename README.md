@@ -124,7 +124,7 @@ parts in her book. They don't rule out a panic.
 - That a prop in a den changes nothing that she does or says until she looks for it.
 - That she always finds some project (for all 16,384 sets of props), that the show ends wherever
   the props are left, and that a player has time to win episodes 1 to 40 at par. NOTES.md has an
-  open question about a very few later ones.
+  open question about a rare one that may leave no time.
 - Which wish an episode has, and that its two ties spoil one of the smallest winning sets.
 - What `--wish` and `--tied` accept, and that they only apply to the first episode.
 - The verdicts and their hints, and how the wish, the ties, par and the stars are shown and printed.
