@@ -1,12 +1,12 @@
 # Notes
 
 ## Open question
-- What should an episode do if no pair of ties is known to leave time to win? The cameras can stay
-  on a shelf until she has emptied it, and the camera work mustn't change. For now it starts anyway,
-  with a true par. Of episodes 0 to 10,000 with each wish, the only one with no known win is
-  `--episode 271 --wish lighthouse`.
+- If an episode is finished, retried and finished again, should the terminal keep both reports, or
+  just the latest or the best? For now it keeps both, so that `r` never loses a transcript.
 
 ## Rules that must always hold
+A *try* is one show of an episode. The rules about the presenter and the props hold within each.
+
 1. The presenter is always making the closest project that she can finish with the props that she
    believes are available.
 2. No prop is used twice. Once she has picked one up it stays hers, and none comes off the model.
@@ -18,14 +18,16 @@
    and every excuse that she made.
 7. The picture of the puppy's prop is never in the live shot, and no carried prop's picture hides a
    lying prop.
-8. Asking about `q` changes nothing in the episode: no time passes, and nobody moves, grabs or
-   barks.
-9. Every episode that the player finishes leaves its whole report in the terminal, exactly once.
+8. Asking about `q` or `r` changes nothing in the show, unless `y` answers `r`: no time passes, and
+   nobody moves, grabs or barks.
+9. Every try that the player finishes leaves its whole report in the terminal, exactly once.
 10. Every episode that starts has a true par: some set of that many untied props makes the wish her
     closest project, and nobody ever wins having taken fewer.
 11. A tied prop stays on its shelf until she picks it up.
-12. The stars tell the truth. Within an episode, took never falls, and "seen" never goes back to
+12. The stars tell the truth. Within a try, took never falls, and "seen" never goes back to
     "unseen".
+13. A retry is the same puzzle from the very start: the same moves at the same moments give the same
+    show, and the same stars, as on a first try.
 
 ## Other rules
 - Odd episodes wish for the dog bed. Episodes 2, 4, 6 and 8 wish for the lighthouse, pirate ship,
@@ -33,10 +35,10 @@
 - The player wins exactly when she finishes the wish. A loser's verdict names the wish, and says
   whether she had enough left for a closer project, or had given up on something that it needed.
 - An episode's number and wish decide its two tied props. They spoil at least one of the smallest
-  winning sets, and leave the episode winnable. The pair is the first, in a shuffled order, with
-  which a simulated puppy wins at par, barking and taking four steps a second. Episodes 1 to 40 can
-  all be won at par at that pace, and have at least twelve different pairs. The shelves and the
-  camera work depend on neither the wish nor the ties.
+  winning sets. The pair is the first, in a shuffled order, with which a simulated puppy wins at
+  par, barking and taking four steps a second. If there's none, the episode starts anyway, with the
+  first pair and a true par. Episodes 1 to 40 can all be won at par at that pace, and have at least
+  twelve different pairs. The shelves and the camera work depend on neither the wish nor the ties.
 - Space passes over a tied prop, and a prop that's dropped on one is drawn on top. If only tied
   props are within reach of an empty mouth, the advice says so, unless the puppy is in disgrace.
 - The shelves and the craft book put a tied prop in braces, as in {glue}, for the whole episode.
@@ -46,9 +48,9 @@
   puppy stayed unseen. It's seen once it's caught on camera, or she sees a prop grabbed or carried
   while the show is on, even one that she'd given up on. A bark or an empty mouth costs nothing.
 - The report's line of tied props is wrapped like the rest of it, if `--tied` makes it too long.
-- `--wish` and `--tied` apply only to the run's first episode. An unknown name, a repeated prop or
-  ties that leave no par are refused before the screen is taken, with one line and status 2.
-  Chosen ties only need a par, and may leave too little time to win.
+- `--wish` and `--tied` apply only to the run's first episode and its retries. An unknown name, a
+  repeated prop or ties that leave no par are refused before the screen is taken, with one line and
+  status 2. Chosen ties only need a par, and may leave too little time to win.
 - "Closest" means closest to the castle that she promised, and not to her latest plan: the more of
   the castle's parts a project has a use for, the closer it is. Ties go by the order of her craft
   book. So if a lost prop turns up, she goes back toward the castle.
@@ -77,15 +79,21 @@
   and then the fewest stand-ins. What she has picked up and can't use is decoration.
 - A bark stalls her for three seconds, and the puppy can bark every ten. Its WOOF covers
   whatever is just above the puppy for a second.
-- The show has no time limit. It waits while the book is open, `q` is asking, or the terminal is too
-  small.
+- The show has no time limit. It waits while the book is open, `q` or `r` is asking, or the terminal
+  is too small.
 - In the studio or the craft book, `q` asks "Leave the show? y leaves, n carries on." `y` quits with
   status 0. `n`, Esc, space or a trot key takes the question away and does nothing else, so the
-  player is back on the same screen at the same speed. Other keys do nothing, `q` included.
+  player is back on the same screen at the same speed. Other keys do nothing, even `q` and `r`.
 - On the titles, on the closing screen and while the terminal is too small, `q` quits at once. If
   the terminal shrinks while `q` is asking, the question is there again when it grows. Ctrl-C and
   signals never ask.
+- `r` opens the titles of the episode that's being played, just as they first opened, with the same
+  number, wish, ties, par and shelves. Nothing else of the show carries over, and fast forward is
+  off. There's no limit on retries, and they cost no stars.
+- On the closing screen, `r` acts at once. In the studio or the craft book, it asks "Start again? y
+  restarts, n carries on." `y` retries, and other keys and a shrinking terminal act as they do when
+  `q` asks. On the titles and while the terminal is too small, `r` does nothing.
 - `n` on the closing screen opens the next episode's titles. When the program ends, by `q`,
-  Ctrl-C or a signal, it prints the report of each episode finished in that run, oldest first. Each
-  is under a line such as "EPISODE 7", with a blank line between episodes. An unfinished episode
-  prints nothing.
+  Ctrl-C or a signal, it prints the report of each try finished in that run, oldest first. Each is
+  under a line such as "EPISODE 7", even for a retry, with a blank line between reports. An
+  unfinished try prints nothing.
