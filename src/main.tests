@@ -80,6 +80,15 @@ test "a signal leaves a finished episode's report once" {
   expect Signals.exit_signal == signal and left_in_terminal() == quiet_report(7)
 }
 
+test "r keeps a finished try's report, and finishing again leaves another" {
+  finish_episode_7("r ")
+  (quit_after, keys, finished) =
+    each((3m + 5s, "qy", 1), (6m, "q", 2), (6m, "rq", 2), (6m, "nq", 2))
+  Stdin.after(quit_after, keys)
+  expect main() == 0
+  expect left_in_terminal() == List.filled(finished, quiet_report(7)).join("\n")
+}
+
 test "the reports are left even if the terminal's mode can't be put back" {
   finish_episode_7("n qy")
   Terminal.set_input_mode.answer_next(:done(:normal))

@@ -29,9 +29,16 @@ pub fn App.new(episode: Int, take puzzle: Puzzle) -> App {
   App { episode, show: Broadcast(episode, puzzle) }
 }
 
-// The report of each episode that has been finished in this run, oldest first.
+// Opens the titles of a new try. Only the reports are kept from the earlier ones.
+fn App.open_titles(edit self, episode: Int, take puzzle: Puzzle) {
+  self = App { ..App(episode, puzzle), earlier_reports: @reports() }
+}
+
+fn App.retry(edit self) { @open_titles(@episode, @show.puzzle) }
+
+// The report of each try that has been finished in this run, oldest first.
 pub fn App.reports(self) -> List<Frozen<Text>> {
-  if @show.is_over() { @earlier_reports + [@headed_report()] } else { @earlier_reports }
+  if @show.is_over() { @earlier_reports + [@headed_report()] } else { copy @earlier_reports }
 }
 
 fn App.headed_report(self) -> Frozen<Text> {
@@ -188,12 +195,12 @@ fn closing_credits(edit app: App) {
     ui.scroll_list("report", lines.size, at => ui.text(lines[at], style: Style { bold: at == 0 }))
   })
 
-  key_hints("arrows scroll   n next episode   q quit, and keep the transcript")
+  key_hints("arrows scroll   r retry   n next episode   q quit, and keep the transcript")
   quit_at_once()
+  if ui.is_pressed(:char('r')) { app.retry() }
   if ui.is_pressed(:char('n')) {
-    earlier_reports = app.earlier_reports + [app.headed_report()]
     next = app.episode + 1
-    app = App { ..App(next, rehearsal.own_puzzle(next)), earlier_reports }
+    app.open_titles(next, rehearsal.own_puzzle(next))
   }
 }
 

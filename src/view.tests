@@ -444,3 +444,21 @@ test "keys that arrive together with q are its answers, and not moves" {
   app = copy screen.app
   expect not screen.press("qbfcw").contains(question) and is_unchanged(screen.app, app)
 }
+
+test "r on the closing screen opens the same titles at once, after a win or a loss" {
+  var screen = Screen()
+  (titles, start) = (screen.press(), screen.press(" "))
+  is_won = each(true, false)
+  _ = screen.press("f")
+  if is_won {
+    player.steal(edit screen.app.show, [:glue, :honey, :tape, :paper, :pancake])
+  }
+
+  player.watch_to_the_end(edit screen.app.show)
+  closing = screen.press()
+  expect closing.contains("YOU WIN!") == is_won
+  expect closing.contains(
+    "arrows scroll   r retry   n next episode   q quit, and keep the transcript"
+  )
+  expect screen.press("r") == titles and screen.press(" ") == start
+}
