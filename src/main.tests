@@ -66,8 +66,8 @@ fn finish_episode_7(keys: Str) {
   Stdin.after(3m, keys)
 }
 
-test "Ctrl-C leaves a finished episode's report once, even while q is asking" {
-  finish_episode_7(each("", "n ", "n q", "nc"))
+test "Ctrl-C leaves a finished episode's report once, even while q or r is asking" {
+  finish_episode_7(each("", "n ", "n q", "nc", "n r", "n ry"))
   Stdin.after(3m + 5s, "\x03")
   expect main() == 130 and left_in_terminal() == quiet_report(7)
 }
@@ -141,6 +141,13 @@ test "a puzzle that can't be played is refused in one line, before the screen is
   expect Log.lines is [line] and line.contains(reason)
 }
 
+// The output is played on a terminal emulator, since only each screen's changes were sent.
+fn last_screen() -> Text {
+  var screen = tui.Pane.new(80, 24, 0)
+  _ = screen.push(Stdout.out.cut_bytes("\x1b[?1049l").0)
+  screen.frame(0).text()
+}
+
 test "a chosen puzzle is only for the first episode" {
   run_as_written()
   Env.arguments = ["--episode", "3", "--wish", "robot", "--tied", "none"]
@@ -149,16 +156,52 @@ test "a chosen puzzle is only for the first episode" {
   Stdin.after(3m + 2s, "q")
   expect main() == 0
 
-  // The last screen is played on a terminal emulator, since only its changes were sent.
-  var screen = tui.Pane.new(80, 24, 0)
-  _ = screen.push(Stdout.out.cut_bytes("\x1b[?1049l").0)
-  titles = screen.frame(0).text()
+  titles = last_screen()
   fourth = app_for("--episode 4").show.puzzle
   expect titles.contains("You would prefer a pirate ship.")
   expect titles.contains("Par is {fourth.par}. Tied down: {fourth.tied_names()}.")
   report = left_in_terminal()
   expect report.starts_with("EPISODE 3\n") and not report.contains("EPISODE 4")
   expect report.contains("\nWish: robot. Tied down: none.\n")
+}
+
+test "a chosen puzzle is kept through retries from the studio and the craft book" {
+  run_as_written()
+  Env.arguments = ["--episode", "3", "--wish", "robot", "--tied", "none"]
+  Stdin.after(1s, " ")
+  Stdin.after(2s, each("ry", "ry cry"))
+  Stdin.after(3s, "q")
+  expect main() == 0 and left_in_terminal() == ""
+
+  titles = last_screen()
+  expect titles.contains("EPISODE 3") and titles.contains("You would prefer a robot.")
+  expect titles.contains("Par is 3. Tied down: none.")
+}
+
+test "a retry after n is of the next episode's own puzzle" {
+  run_as_written()
+  Env.arguments = ["--episode", "3", "--wish", "robot", "--tied", "none"]
+  Stdin.after(1s, " ")
+  Stdin.after(3m, "n ")
+  Stdin.after(3m + 1s, "ry")
+  Stdin.after(3m + 2s, "q")
+  expect main() == 0
+
+  titles = last_screen()
+  expect titles.contains("EPISODE 4") and titles.contains("You would prefer a pirate ship.")
+  expect titles.contains("Par is 4. Tied down: honey, pancake.")
+  expect left_in_terminal().starts_with("EPISODE 3\n") and left_in_terminal().count("EPISODE") == 1
+}
+
+test "a retry of a random episode opens just the titles that the program did" {
+  var app = app_for(""), session = ui.Session.new((80, 24)), screens = List<Text>()
+  for keys in ["", " ", "ry"] {
+    session.send_keys(keys)
+    frame = session.render((edit provider) => with ui.View = edit provider { view.draw(edit app) })
+    screens.push(frame.text())
+  }
+
+  expect screens[1].contains("ON AIR 0:00") and screens[2] == screens[0]
 }
 
 test "Ctrl-C isn't a success" {

@@ -15,12 +15,17 @@ const fast_forward = 4
 
 pub type Scene = titles | studio | book
 
+pub table Question | text: Str {
+  leave            | "Leave the show? y leaves, n carries on."
+  retry            | "Start again? y restarts, n carries on."
+}
+
 pub data App {
   episode: Int,
   show: Broadcast,
   scene: Scene = :titles,
   is_fast: Bool = false,
-  is_asking_to_leave: Bool = false,
+  question: Question? = none,
   // These are frozen because the App is copied at every key and beat.
   earlier_reports: List<Frozen<Text>> = [],
 }
@@ -38,7 +43,7 @@ fn App.retry(edit self) { @open_titles(@episode, @show.puzzle) }
 
 // The report of each try that has been finished in this run, oldest first.
 pub fn App.reports(self) -> List<Frozen<Text>> {
-  if @show.is_over() { @earlier_reports + [@headed_report()] } else { copy @earlier_reports }
+  if @show.is_over() { (copy @earlier_reports) + [@headed_report()] } else { @earlier_reports }
 }
 
 fn App.headed_report(self) -> Frozen<Text> {
@@ -53,8 +58,8 @@ table keys_for(direction: Direction) -> [Key; 3] {
 }
 
 pub fn draw(edit app: App) {
-  // Nothing happens in the episode while the question is up, or as it's answered.
-  claim if old app.is_asking_to_leave and not (old app.show).is_over() {
+  // Nothing happens in the show while q is asking, or as it's answered.
+  claim if old app.question == :leave and not (old app.show).is_over() {
     identical(app.show, old app.show) and app.is_fast == old app.is_fast
   }
 
@@ -87,19 +92,25 @@ fn quit_at_once() {
   if ui.is_pressed(:char('q')) { ui.quit() }
 }
 
-// q is next to w and a, so it asks before it throws a show away. While the dialog is open, no key
-// reaches the screen behind it.
-fn ask_before_quitting(edit app: App) {
-  if ui.is_pressed(:char('q')) { app.is_asking_to_leave = true }
-  if not app.is_asking_to_leave { return }
+// q is next to w and a, and r is next to f, so they ask before they throw a show away. While the
+// dialog is open, no key reaches the screen behind it.
+fn ask_before_abandoning(edit app: App) {
+  if ui.is_pressed(:char('q')) { app.question = :leave }
+  if ui.is_pressed(:char('r')) { app.question = :retry }
+  question = app.question else return
 
-  ui.dialog("leave", "Paused", () => {
-    ui.label("Leave the show? y leaves, n carries on.", align: :center)
-    if ui.is_pressed(:char('y')) { ui.quit() }
+  ui.dialog("question", "Paused", () => {
+    ui.label(question.text, align: :center)
+    if ui.is_pressed(:char('y')) {
+      match question {
+        :leave => ui.quit()
+        :retry => app.retry()
+      }
+    }
 
     trot_keys = Direction.all.flat_map(direction => keys_for(direction))
     for key in trot_keys + [:char('n'), :escape, :char(' ')] {
-      if ui.is_pressed(key) { app.is_asking_to_leave = false }
+      if ui.is_pressed(key) { app.question = none }
     }
   })
 }
@@ -163,7 +174,7 @@ fn run_show(edit app: App) {
 }
 
 fn on_the_air(edit app: App) {
-  if not app.is_asking_to_leave { run_show(edit app) }
+  if app.question is none { run_show(edit app) }
 
   pace = if app.is_fast { ">> FAST" } else { "ON AIR" }
   banner("{pace} {broadcast.timestamp(app.show.time)}", middle: app.show.tally())
@@ -175,8 +186,8 @@ fn on_the_air(edit app: App) {
   ui.label("{stage.puppy_icon} {advice(app.show)}", style: Style { color: :yellow })
   subtitles(app.show)
   bark_hint = if app.show.puppy.can_bark() { "b bark" } else { "(pant)" }
-  key_hints("arrows trot  space grab/drop  {bark_hint}  c craft book (pause)  f fast  q quit")
-  ask_before_quitting(edit app)
+  key_hints("arrows trot  space grab/drop  {bark_hint}  c book (pause)  f fast  r retry  q quit")
+  ask_before_abandoning(edit app)
 }
 
 fn craft_book(edit app: App) {
@@ -184,8 +195,8 @@ fn craft_book(edit app: App) {
 
   banner("THE CRAFT BOOK")
   ui.column(height: :fill, padding: (2, 1), () => book.pages(app.show))
-  key_hints("c on with the show   q quit")
-  ask_before_quitting(edit app)
+  key_hints("c on with the show   r retry   q quit")
+  ask_before_abandoning(edit app)
 }
 
 fn closing_credits(edit app: App) {

@@ -343,6 +343,7 @@ test "f runs the show four times as fast, until it's pressed again" {
 }
 
 const question = "Leave the show? y leaves, n carries on."
+const retry_question = "Start again? y restarts, n carries on."
 
 test "q pauses the show and asks, and the trot key that answers isn't a step" {
   var screen = live_screen()
@@ -380,7 +381,7 @@ test "y leaves the studio or the craft book, but only once q has asked" {
 test "q quits at once on the titles, on the closing screen and while the terminal is too small" {
   var titles = Screen(), closing = live_screen(), small = live_screen()
   player.watch_to_the_end(edit closing.app.show)
-  _ = small.press(each("", "c", "q"))
+  _ = small.press(each("", "c", "q", "r"))
   small.session.resize((79, 24))
   var screens = [titles, closing, small]
   for edit screen in screens {
@@ -411,10 +412,11 @@ const carry_on_keys: List<Str> = [
 
 // These end with Enter, Tab, Home, End, Page Up and Page Down.
 const other_keys: List<Str> = [
-  "q", "b", "c", "f", "x", "Y", "\r", "\t", "\x1b[H", "\x1b[F", "\x1b[5~", "\x1b[6~",
+  "q", "r", "b", "c", "f", "x", "Y", "\r", "\t", "\x1b[H", "\x1b[F", "\x1b[5~", "\x1b[6~",
 ]
 
-test "whatever is pressed while q asks, the player comes back to just what they left" {
+test "whatever is pressed while q or r asks, the player comes back to just what they left" {
+  (asker, asked) = each(("q", question), ("r", retry_question))
   var screen = live_screen()
 
   // The puppy could trot any way, grab or bark, and there are enough subtitles to scroll.
@@ -426,8 +428,8 @@ test "whatever is pressed while q asks, the player comes back to just what they 
   text = screen.press(each("", "f", "c", "fc", "\x1b[5~"))
   app = copy screen.app
   for answer in carry_on_keys {
-    asking = screen.press("q")
-    expect asking.contains(question)
+    asking = screen.press(asker)
+    expect asking.contains(asked)
     for key in other_keys {
       screen.session.advance(1s)
       expect screen.press(key) == asking
@@ -439,10 +441,11 @@ test "whatever is pressed while q asks, the player comes back to just what they 
   expect not screen.session.has_quit()
 }
 
-test "keys that arrive together with q are its answers, and not moves" {
+test "keys that arrive together with q or r are its answers, and not moves" {
   var screen = live_screen()
   app = copy screen.app
   expect not screen.press("qbfcw").contains(question) and is_unchanged(screen.app, app)
+  expect not screen.press("rbfcqw").contains(retry_question) and is_unchanged(screen.app, app)
 }
 
 test "r on the closing screen opens the same titles at once, after a win or a loss" {
@@ -461,4 +464,124 @@ test "r on the closing screen opens the same titles at once, after a win or a lo
     "arrows scroll   r retry   n next episode   q quit, and keep the transcript"
   )
   expect screen.press("r") == titles and screen.press(" ") == start
+}
+
+fn titles_of(episode: Int) -> Screen {
+  Screen { app: App(episode, rehearsal.own_puzzle(episode)), session: ui.Session.new((80, 24)) }
+}
+
+test "the hints in the studio and the craft book name every key, in 80 columns" {
+  var screen = live_screen()
+  others = "c book (pause)  f fast  r retry  q quit"
+  expect screen.press().contains("arrows trot  space grab/drop  b bark  {others}")
+  expect screen.press("b").contains("arrows trot  space grab/drop  (pant)  {others}")
+  expect screen.press("c").contains("c on with the show   r retry   q quit")
+}
+
+test "after r and y, nothing is left of fast forward, a bark or being caught" {
+  var screen = titles_of(10)
+  wool = Spot { x: 8, y: 1 }
+  _ = screen.press(" f")
+  player.trot_to(edit screen.app.show, wool)
+  while not screen.press().contains("Space grabs the {Prop.wool.title}.") { screen.wait(1) }
+  _ = screen.press("b ")
+  while screen.app.show.stock.carried is not none { screen.wait(1) }
+  caught = screen.press("s")
+  expect caught.contains("Caught on camera!") and caught.contains(">> FAST")
+  expect caught.contains("took 1, par 2, seen")
+
+  expect screen.press("r").contains(retry_question)
+  titles = screen.press("y")
+  expect titles.contains("EPISODE 10") and titles.contains("You would prefer a lighthouse.")
+  expect titles.contains("Par is 2. Tied down: glue, roll.")
+
+  text = screen.press(" ")
+  expect text.contains("ON AIR 0:00") and text.contains("took 0, par 2, unseen")
+  expect screen.app.show.puppy.spot == Spot { x: 3, y: 12 }
+  expect screen.app.show.stock.spot_of(:wool) == wool
+  expect screen.app.show.lines.size == 1 and text.contains("Today we're making a model castle")
+  expect screen.press("wb").contains("WOOF") and screen.app.show.puppy.spot == Spot { x: 3, y: 11 }
+}
+
+test "r pauses the show and asks, and carrying on keeps fast forward and the craft book" {
+  var screen = titles_of(1)
+  _ = screen.press(" f")
+  screen.wait(16)
+  (text, asking) = (screen.press(), screen.press("r"))
+  expect text.contains(">> FAST 0:02") and asking.contains(retry_question)
+  screen.wait(40)
+  for key in ["b", "q", "r"] { expect screen.press(key) == asking }
+
+  expect screen.press("w") == text and screen.app.show.time == 2s
+  expect screen.app.show.puppy.spot == Spot { x: 3, y: 12 } and screen.app.show.puppy.can_bark()
+
+  book = screen.press("c")
+  expect book.contains("THE CRAFT BOOK") and screen.press("r").contains(retry_question)
+  expect screen.press("\x1b") == book and not screen.session.has_quit()
+}
+
+test "y answers the question that was asked first" {
+  (keys, does_quit) = each(("qry", true), ("rqy", false))
+  var screen = live_screen()
+  _ = screen.press(keys)
+  expect screen.session.has_quit() == does_quit
+  expect screen.app.scene == if does_quit { Scene.studio } else { Scene.titles }
+}
+
+test "r does nothing on the titles or in a terminal that's too small, and its question waits" {
+  var screen = titles_of(1)
+  titles = screen.press()
+  expect screen.press("r") == titles and not screen.press(" ").contains(retry_question)
+  screen.wait(16)
+
+  for keys in ["", "r"] {
+    text = screen.press(keys)
+    expect text.contains("ON AIR 0:02") and text.contains(retry_question) == (keys == "r")
+    screen.session.resize((79, 24))
+    expect screen.press("ry").contains("at least 80 by 24")
+    screen.wait(16)
+    screen.session.resize((80, 24))
+    expect screen.press() == text
+  }
+}
+
+// A key, and then a wait that needn't be a whole number of beats.
+data Move { key: u8, wait_ms: u8 }
+
+const playing_keys: List<Str> = ["w", "a", "s", "d", " ", "b", "c", "f", "\x1b[5~"]
+
+// Returns the screen after each move.
+fn Screen.play(edit self, moves: [Move]) -> List<Text> {
+  var screens = List<Text>()
+  for move in moves {
+    _ = @press(playing_keys[move.key % playing_keys.size])
+    @session.advance(Duration.from_ms(move.wait_ms))
+    screens.push(@press())
+  }
+
+  screens
+}
+
+// The widgets keep the beat's timer and the subtitles' scroll position, which mustn't carry over.
+test "whatever came before a retry, the same keys at the same moments give the same screens" (
+  abandoned: List<Move>,
+  moves: List<Move>,
+  are_keys_together: Bool,
+) {
+  var first = live_screen(), retried = live_screen()
+  while retried.app.show.lines.size < 8 { retried.app.show.apply(:tick) }
+  _ = retried.play(abandoned)
+  for keys in if are_keys_together { ["ry "][..] } else { ["r", "y", " "][..] } {
+    _ = retried.press(keys)
+  }
+
+  expect retried.session.next_timeout() == first.session.next_timeout()
+  expect retried.play(moves) == first.play(moves) and is_unchanged(retried.app, first.app)
+
+  while first.app.show.lines.size < 8 {
+    first.app.show.apply(:tick)
+    retried.app.show.apply(:tick)
+  }
+
+  expect retried.press() == first.press()
 }

@@ -33,7 +33,11 @@ fn main() {
   terminal.add(" b".bytes)
   wait_for(terminal, edit screen, "(pant)")
   wait_for(terminal, edit screen, "🎥 next")
-  terminal.add("q".bytes)
+  terminal.add("r".bytes)
+  wait_for(terminal, edit screen, "Start again?")
+  terminal.add("y".bytes)
+  wait_for(terminal, edit screen, "You would prefer a dog bed.")
+  terminal.add(" q".bytes)
   wait_for(terminal, edit screen, "Leave the show?")
   terminal.add("y".bytes)
 
