@@ -31,15 +31,24 @@ pub data App {
 }
 
 pub fn App.new(episode: Int, take puzzle: Puzzle) -> App {
+  claim result.episode == episode and identical(result.show.puzzle, puzzle)
+
   App { episode, show: Broadcast(episode, puzzle) }
 }
 
 // Opens the titles of a new try. Only the reports are kept from the earlier ones.
 fn App.open_titles(edit self, episode: Int, take puzzle: Puzzle) {
+  claim not @show.is_over() and @earlier_reports == (old self).reports()
+  claim @episode == episode and identical(@show.puzzle, puzzle)
+
   self = App { ..App(episode, puzzle), earlier_reports: @reports() }
 }
 
-fn App.retry(edit self) { @open_titles(@episode, @show.puzzle) }
+fn App.retry(edit self) {
+  claim starts_afresh(self, old self)
+
+  @open_titles(@episode, @show.puzzle)
+}
 
 // The report of each try that has been finished in this run, oldest first.
 pub fn App.reports(self) -> List<Frozen<Text>> {
@@ -58,10 +67,22 @@ table keys_for(direction: Direction) -> [Key; 3] {
 }
 
 pub fn draw(edit app: App) {
-  // Nothing happens in the show while q is asking, or as it's answered.
-  claim if old app.question == :leave and not (old app.show).is_over() {
-    identical(app.show, old app.show) and app.is_fast == old app.is_fast
+  // Nothing happens in the show while a question is up, or as it's answered, unless y answers r.
+  claim if old app.question is some(question) and not (old app.show).is_over() {
+    if question == :retry and ui.is_pressed(key: :char('y')) returned true {
+      starts_afresh(app, old app)
+    } else {
+      identical(app.show, old app.show) and app.is_fast == old app.is_fast
+    }
   }
+
+  claim if (old app.show).is_over() and ui.is_pressed(key: :char('r')) returned true {
+    starts_afresh(app, old app)
+  }
+
+  // Only n on the closing screen changes the puzzle, so every retry has the first try's.
+  claim (app.episode == old app.episode and identical(app.show.puzzle, old app.show.puzzle))
+    or ((old app.show).is_over() and ui.is_pressed(key: :char('n')) returned true)
 
   // No key loses, rewrites or repeats a report. Only the end of a show adds one.
   claim if app.show.is_over() and not (old app.show).is_over() {
@@ -88,6 +109,12 @@ pub fn draw(edit app: App) {
   })
 }
 
+// Apart from the reports, all is as it is on a first try at this episode and puzzle.
+spec fn starts_afresh(app: App, before: App) -> Bool {
+  opaque
+  identical(App { ..app, earlier_reports: [] }, App(before.episode, before.show.puzzle))
+}
+
 fn quit_at_once() {
   if ui.is_pressed(:char('q')) { ui.quit() }
 }
@@ -95,22 +122,32 @@ fn quit_at_once() {
 // q is next to w and a, and r is next to f, so they ask before they throw a show away. While the
 // dialog is open, no key reaches the screen behind it.
 fn ask_before_abandoning(edit app: App) {
-  if ui.is_pressed(:char('q')) { app.question = :leave }
-  if ui.is_pressed(:char('r')) { app.question = :retry }
-  question = app.question else return
+  claim if old app.question == :retry and ui.is_pressed(key: :char('y')) returned true {
+    starts_afresh(app, old app)
+  } else {
+    identical(app, App { ..old app, question: app.question })
+  }
+
+  claim if not (old app.show).is_over() { app.earlier_reports == old app.earlier_reports }
+
+  question = app.question else {
+    if ui.is_pressed(:char('q')) { app.question = :leave }
+    if ui.is_pressed(:char('r')) { app.question = :retry }
+    return
+  }
 
   ui.dialog("question", "Paused", () => {
     ui.label(question.text, align: :center)
+    trot_keys = Direction.all.flat_map(direction => keys_for(direction))
+    for key in trot_keys + [:char('n'), :escape, :char(' ')] {
+      if ui.is_pressed(key) { app.question = none }
+    }
+
     if ui.is_pressed(:char('y')) {
       match question {
         :leave => ui.quit()
         :retry => app.retry()
       }
-    }
-
-    trot_keys = Direction.all.flat_map(direction => keys_for(direction))
-    for key in trot_keys + [:char('n'), :escape, :char(' ')] {
-      if ui.is_pressed(key) { app.question = none }
     }
   })
 }
@@ -158,6 +195,8 @@ fn opening_titles(edit app: App) {
 
 // The show's clock runs only while this is called.
 fn run_show(edit app: App) {
+  claim identical(app.show.puzzle, old app.show.puzzle)
+
   for direction in Direction.all {
     for key in keys_for(direction) {
       if ui.is_pressed(key) { app.show.apply(:trot(direction)) }
@@ -200,6 +239,8 @@ fn craft_book(edit app: App) {
 }
 
 fn closing_credits(edit app: App) {
+  claim app.reports() == (old app).reports()
+
   banner("THE END OF EPISODE {app.episode}")
   ui.column(height: :fill, padding: (2, 1), () => {
     lines = finale.report(app.show)
@@ -208,8 +249,9 @@ fn closing_credits(edit app: App) {
 
   key_hints("arrows scroll   r retry   n next episode   q quit, and keep the transcript")
   quit_at_once()
-  if ui.is_pressed(:char('r')) { app.retry() }
-  if ui.is_pressed(:char('n')) {
+  if ui.is_pressed(:char('r')) {
+    app.retry()
+  } else if ui.is_pressed(:char('n')) {
     next = app.episode + 1
     app.open_titles(next, rehearsal.own_puzzle(next))
   }

@@ -585,3 +585,40 @@ test "whatever came before a retry, the same keys at the same moments give the s
 
   expect retried.press() == first.press()
 }
+
+// Hides this loot by keys alone, at four steps a second, and returns the closing screen.
+fn Screen.play_to_the_end(edit self, loot: [Prop]) -> Text {
+  _ = @press(" b")
+  for prop in loot {
+    while player.next_move(@app.show, prop) is some(action) {
+      match action {
+        :trot(direction) => @session.send_event(:key(keys_for(direction)[0], :plain))
+        :grab_or_drop => @session.send_keys(" ")
+        :bark => @session.send_keys("b")
+        :tick => {}
+      }
+
+      _ = @press()
+      @wait(2)
+    }
+  }
+
+  player.watch_to_the_end(edit @app.show)
+  @press()
+}
+
+test "a win is just the same after a loss and many retries, and has as many stars" {
+  var first = titles_of(10), retried = titles_of(10)
+  loot = first.app.show.puzzle.solutions[0]
+  closing = first.play_to_the_end(loot)
+  expect closing.contains("YOU WIN!")
+
+  expect retried.play_to_the_end([:wool]).contains("Stars: 0 of 3 (took 1,")
+  _ = retried.press("r")
+  for _ in 0..100 { _ = retried.press(" fbwwry") }
+  expect retried.play_to_the_end(loot) == closing and is_unchanged(retried.app, first.app)
+  expect retried.app.show.stars() == first.app.show.stars()
+  expect retried.app.reports() is [loss, win]
+    and loss.value.contains("Stars: 0 of 3")
+    and win == first.app.reports()[0]
+}
