@@ -8,8 +8,9 @@ while the live camera points elsewhere, and she'll improvise:
 > always use the honey. Just as sticky!
 
 An episode takes about three minutes, and ends with her finished object and a transcript of her
-excuses. `n` then opens the next one's titles. When you quit, even by Ctrl-C, the report of every
-episode that you finished is left in your terminal.
+excuses. `n` then opens the next one's titles, and `r` tries the same puzzle again, as often as you
+like and at no cost in stars. When you quit, even by Ctrl-C, the report of every try that you
+finished is left in your terminal.
 
 ## Running it
 
@@ -19,8 +20,8 @@ episode that you finished is left in your terminal.
     tmp/main --wish ship        # or bed, lighthouse, robot or theater
     tmp/main --tied glue,tube   # any shelf names, or none
 
-The options can be combined. `--wish` and `--tied` apply only to the first episode, and ties that
-leave the wish with no par are refused.
+The options can be combined. `--wish` and `--tied` apply only to the first episode and its retries,
+and ties that leave the wish with no par are refused.
 
 It needs a terminal of at least 80 by 24 that can show emoji.
 
@@ -31,6 +32,7 @@ It needs a terminal of at least 80 by 24 that can show emoji.
 | `b` | bark, which stalls her and turns her toward you |
 | `c` | pause, and read her craft book |
 | `f` | turn fast forward on or off |
+| `r` | retry the same puzzle, which asks first during a show: `y` restarts, and `n` carries on |
 | `q` | quit, which asks first during a show: `y` leaves, and `n` carries on |
 
 Hide props in a den (`~~`). Keep them out of the live shot (`//`) and the next one (`--`). Her sight
@@ -42,9 +44,14 @@ can't take. Par is the fewest thefts that will do. A win gets one star, a second
 more different props than par, and a third if neither she nor the live camera ever saw you grab or
 carry one.
 
+A par doesn't promise that there's time to win, since the cameras can stay on a shelf until she has
+emptied it. An episode for which no pair of ties is known to leave time starts anyway, with a true
+par. Of episodes 0 to 10,000 with each wish, the only one with no known win is
+`--episode 271 --wish lighthouse`.
+
 ## What's proved
 
-Whatever the puppy does:
+Whatever the puppy does, in each try at an episode:
 
 **Her plan**
 - It can be finished with the props that she believes are available, and no project that's earlier
@@ -102,17 +109,21 @@ Whatever the puppy does:
 - Neither that spot nor the one for what she holds has a lying prop, the model, the puppy or the
   presenter on it, and the two are never the same.
 
-**Leaving**
-- While `q` is asking, no time passes in the show and no key changes it, even the key that answers.
+**Retrying and leaving**
+- While `q` or `r` is asking, no time passes in the show and no key changes it, even the key that
+  answers, unless that's `y` to `r`.
+- That `y`, or `r` on the closing screen, puts the game in just the state in which a first try
+  starts, apart from the reports to be printed. Only `n` on the closing screen changes the episode's
+  number or its puzzle.
 - No key or beat changes the list of reports to be printed, unless it ends a show, and then the
-  earlier ones are kept. That each finished episode is on that list, and is printed, is only tested.
+  earlier ones are kept. That each finished try is on that list, and is printed, is only tested.
 
 ### Where the proofs stop
 
 Most are about the state of an episode, before and after each beat or move (`Broadcast.apply` and
-src/rules.stet). None covers which key does what, the clock's pace, or the drawing itself.
-They take as given the floor plan, the cameras' shots, the props' shapes and stickiness, and the
-parts in her book. They don't rule out a panic.
+src/rules.stet). None covers which key makes which move, which keys a screen listens for, the
+clock's pace, or the drawing itself. They take as given the floor plan, the cameras' shots, the
+props' shapes and stickiness, and the parts in her book. They don't rule out a panic.
 
 ## What's only tested
 
@@ -123,15 +134,17 @@ parts in her book. They don't rule out a panic.
 - That she can walk to every open spot, faces the way that she walks, and builds at the table.
 - That a prop in a den changes nothing that she does or says until she looks for it.
 - That she always finds some project (for all 16,384 sets of props), that the show ends wherever
-  the props are left, and that a player has time to win episodes 1 to 40 at par. NOTES.md has an
-  open question about a rare one that may leave no time.
+  the props are left, and that a player has time to win episodes 1 to 40 at par.
 - Which wish an episode has, and that its two ties spoil one of the smallest winning sets.
 - What `--wish` and `--tied` accept, and that they only apply to the first episode.
 - The verdicts and their hints, and how the wish, the ties, par and the stars are shown and printed.
 - What she says, that each mishap and change of plan gets an excuse, and that the printed
   transcript has them all.
 - That a carried prop is drawn on the first side that will do, and left off only if none will.
-- Where `q` asks, which keys answer it, and that the player comes back to the screen that they left.
+- Where `q` and `r` act, ask or do nothing, which keys answer them, and that the player comes back
+  to the screen that they left.
+- That a retry resets the beat's timer and the scrolling too, so that the same keys at the same
+  moments give the same screens and stars as on a first try.
 - That the reports are printed once each, oldest first, after `q`, Ctrl-C or a signal.
 - The keys, the pauses and the screen, including that it draws the shots and her sight where they
   are, and that a heap shows the prop that space would grab.
