@@ -51,15 +51,16 @@ par. Of episodes 0 to 10,000 with each wish, the only one with no known win is
 
 ## What's proved
 
-Whatever the puppy does, in each try at an episode:
+These hold in every try at an episode, whatever the puppy does. The show's clock runs in beats,
+eight to a second.
 
 **Her plan**
-- It can be finished with the props that she believes are available, and no project that's earlier
-  in her book can. What she has picked up always counts as available.
-- Of the ways to make that project, it wastes the fewest props that she has picked up, and then has
-  the fewest stand-ins.
-- A prop can stand in exactly when it has the shape of the one in the book. If it's there to stick
-  things, it has to be sticky instead, and within one step of that prop's stickiness.
+- She's always making the first project in her book that she can finish with the props that she
+  believes are available. What she has picked up always counts as available.
+- Of the ways to make it, she chooses one that wastes the fewest props that she has picked up, and
+  then one with the fewest stand-ins.
+- A prop can stand in for another exactly when it has the same shape. For a part that sticks things
+  together, it has to be sticky instead, and at most one level more or less sticky.
 
 **The props**
 - No prop plays two parts, goes on the model twice or vanishes. A finished object has all of its
@@ -86,15 +87,15 @@ Whatever the puppy does, in each try at an episode:
 - A puppy with an empty mouth that isn't sitting gets a prop whenever it grabs, if the show is on,
   an untied one is within a step of it, and both are out of the live shot.
 - A camera is marked as next before it goes live, and only the passing of time changes the cameras.
-- A bark turns her toward the puppy, and adds three seconds' worth of beats to her wait. Until her
-  wait is over she doesn't walk, search, build or finish, though she still sees.
+- A bark turns her toward the puppy, and holds her up for three more seconds of the show. While
+  she's held up she doesn't walk, search, build or finish, though she still sees.
 
 **Par, ties and stars**
-- Every puzzle has a true par: the absence of some set of that many untied props makes the wish her
-  closest project, and nobody ever wins having taken fewer.
-- Ties are found to leave no par only if no set of untied props would do.
+- Every puzzle has a true par: there are that many untied props without which she'd choose the wish,
+  and nobody ever wins having taken fewer. That there's time to steal them isn't proved.
+- Ties are refused for having no par only if no choice of thefts would make her choose the wish.
 - A tied prop stays on its shelf until she picks it up.
-- A prop counts as taken exactly when it has been in the puppy's mouth, so took never falls.
+- A prop counts as taken exactly when it has been in the puppy's mouth, so "took" never falls.
 - The puppy starts unseen, and is seen from the moment that it's caught on camera or she sees a prop
   grabbed or carried, while the show is on. Nothing else makes it seen, and that's never undone.
 - There are stars exactly when she has finished the wish: three if it was at par and unseen, one if
@@ -112,11 +113,10 @@ Whatever the puppy does, in each try at an episode:
 **Retrying and leaving**
 - While `q` or `r` is asking, no time passes in the show and no key changes it, even the key that
   answers, unless that's `y` to `r`.
-- That `y`, or `r` on the closing screen, puts the game in just the state in which a first try
-  starts, apart from the reports to be printed. Only `n` on the closing screen changes the episode's
-  number or its puzzle.
-- No key or beat changes the list of reports to be printed, unless it ends a show, and then the
-  earlier ones are kept. That each finished try is on that list, and is printed, is only tested.
+- A retry starts the show exactly as a first try does. Only `n` on the closing screen changes the
+  episode's number or its puzzle.
+- Only the end of a show changes the list of reports to be printed, so `r` and `n` lose none. That
+  finishing a show adds its report and keeps the earlier ones is only tested, as is the printing.
 
 ### Where the proofs stop
 
