@@ -39,3 +39,42 @@ One small bug, which doesn't spoil a game. No panic, lost report or wrong star w
    baguette. Space then grabs the baguette, as the advice says, and took goes from 1 to 2. Until she
    picks up the baguette, the only way back to the cushion is that extra theft, which can cost the
    star for par.
+
+## 2027-01-08, at 839c584
+
+No new bug. This review looked where the one above didn't, and left its bug and questions as they
+are.
+
+### What was tried
+- The built program in a terminal: several keys arriving together around both questions, such as
+  `ry`, `rqy` and `rc`, and clicks, the wheel and pasted text. Also redirected input and output,
+  `TERM=dumb`, `NO_COLOR`, `LC_ALL=C`, and empty, misspelled or unprintable names in the options.
+- The clock against real time, for 20 seconds each: idle, in fast forward, and under a stream of
+  mouse events or redraws. It kept pace.
+- SIGHUP, SIGINT and SIGQUIT during a retry, which each printed the finished try's report once, and
+  closing the terminal, which ended the program at once.
+- Twelve ties in episode 4294967295, whose titles, book and report all fit 80 by 24. Three hundred
+  launches with no options gave 290 different episodes, all odd.
+- Whether her words match what she makes, in 4,000 shows of random thefts, returns and barks that
+  ended in all nine projects. A separate script followed her 98,259 lines. Each change of project
+  and each stand-in was announced, and each report had the right materials, decorations, verdict,
+  stars and excuses.
+- The last beat of a show, which the proved rules about her sight leave out. See question 1.
+
+### For the owner to decide
+1. **Should she notice a returned prop as she turns to say goodbye?** The titles say "If you take
+   too much, drop it where she'll see it", and NOTES.md says that such a prop "counts again once
+   it's lying in her sight". But if she comes back to the table with nothing left to fetch, she
+   faces the front and finishes without taking in what's there, which can cost a win.
+   - In `--episode 16`, hide the pancake, tape, glue, honey, ball and cushion. She has all of the
+     puppet theater but the ball when she gives up on it, at 2:10. Fetch the ball, and drop it in
+     front of the table at (10, 8), at 2:17. At 2:19 she finishes a cat basket with the ball in her
+     sight, and there are no stars.
+   - With the same keys and a bark just before that last beat, she faces the same way from the same
+     spot, sees the ball and makes the theater. Both were replayed through a `Session`.
+   - It isn't listed as a bug, since README.md promises this only "while the show is on", and the
+     screen never shows her sight on the ball.
+2. **Should her subtitles return to the latest line by themselves?** In `--episode 1`, turn the
+   wheel up one notch over them at 0:40. At 1:12 they still show her first lines, so the player
+   misses what she says, and only the scrollbar hints at why. Opening and closing the book brings
+   them back. Neither README.md nor the key hints say that they scroll.
