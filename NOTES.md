@@ -1,9 +1,5 @@
 # Notes
 
-## Open question
-- If an episode is finished, retried and finished again, should the terminal keep both reports, or
-  just the latest or the best? For now it keeps both, so that `r` never loses a transcript.
-
 ## Rules that must always hold
 A *try* is one show of an episode. The rules about the presenter and the props hold within each.
 
@@ -96,4 +92,4 @@ A *try* is one show of an episode. The rules about the presenter and the props h
 - `n` on the closing screen opens the next episode's titles. When the program ends, by `q`,
   Ctrl-C or a signal, it prints the report of each try finished in that run, oldest first. Each is
   under a line such as "EPISODE 7", even for a retry, with a blank line between reports. An
-  unfinished try prints nothing.
+  episode that's finished twice leaves both reports, and an unfinished try prints nothing.
