@@ -6,8 +6,21 @@ test "episode 10 ties just one possible tower, and the same pair each time" {
   expect own_puzzle(10).tied == tied
 }
 
-test "episodes 1 to 40 have at least twelve different pairs" {
-  expect Set.of(List.filled_by(40, at => own_puzzle(at + 1).tied_names())).size >= 12
+test "episodes 1 to 40 keep their pairs, and have at least twelve different ones" {
+  pairs = List.filled_by(40, at => own_puzzle(at + 1).tied_names())
+  expect Set.of(pairs).size >= 12
+  expect pairs == [
+    "roll, tape", "baguette, glue", "paper, tube", "honey, pancake",
+    "tape, wool", "roll, shoebox", "carton, pancake", "cloth, cushion",
+    "cloth, glue", "glue, roll", "ball, tape", "honey, shoebox",
+    "honey, shoebox", "pancake, wool", "cloth, wool", "baguette, shoebox",
+    "paper, tube", "cloth, tube", "glue, tube", "baguette, tape",
+    "carton, paper", "carton, roll", "paper, tube", "carton, roll",
+    "carton, pancake", "baguette, cushion", "ball, paper", "glue, wool",
+    "paper, roll", "pancake, paper", "baguette, tape", "ball, carton",
+    "carton, paper", "honey, roll", "baguette, cushion", "cushion, glue",
+    "tape, tube", "cloth, cushion", "ball, glue", "glue, tape",
+  ]
 }
 
 test "whatever the wish, the two ties spoil one of its smallest winning sets" {

@@ -622,3 +622,15 @@ test "a win is just the same after a loss and many retries, and has as many star
     and loss.value.contains("Stars: 0 of 3")
     and win == first.app.reports()[0]
 }
+
+test "the titles name the first ties with which the simulated puppy wins at par" {
+  (episode, puzzle) = each(
+    (0, "Par is 4. Tied down: cushion, tape."),
+    (44, "Par is 5. Tied down: cloth, tape."),
+    (53, "Par is 5. Tied down: ball, carton."),
+    (10, "Par is 2. Tied down: glue, roll."),
+  )
+
+  var screen = titles_of(episode)
+  expect screen.press().contains(puzzle)
+}
