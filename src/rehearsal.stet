@@ -24,10 +24,17 @@ pub fn puzzle_for(episode: Int, wish: Wish) -> Puzzle {
 }
 
 fn can_win_at_par(episode: Int, puzzle: Puzzle) -> Bool {
-  puzzle.solutions.any(loot => wins_by_hiding(loot, Broadcast(episode, copy puzzle)))
+  puzzle.solutions.any(loot => {
+    var show = Broadcast(episode, copy puzzle)
+    wins_by_hiding(loot, edit show)
+  })
 }
 
-fn wins_by_hiding(loot: [Prop], take show: Broadcast) -> Bool {
+fn wins_by_hiding(loot: [Prop], edit show: Broadcast) -> Bool {
+  // A rehearsal counts only if a player who did the same would get every star but the one for
+  // staying unseen.
+  claim if result { show.stars() + Int(show.was_seen) == 3 }
+
   for prop in loot {
     while not show.is_over()
         and next_move(show, prop, nearest_den(show.puppy.spot)) is some(action) {
