@@ -26,11 +26,11 @@ pub fn puzzle_for(episode: Int, wish: Wish) -> Puzzle {
 fn can_win_at_par(episode: Int, puzzle: Puzzle) -> Bool {
   puzzle.solutions.any(loot => {
     var show = Broadcast(episode, copy puzzle)
-    wins_by_hiding(loot, edit show)
+    wins_at_par_by_hiding(loot, edit show)
   })
 }
 
-fn wins_by_hiding(loot: [Prop], edit show: Broadcast) -> Bool {
+fn wins_at_par_by_hiding(loot: [Prop], edit show: Broadcast) -> Bool {
   // A rehearsal counts only if a player who did the same would get every star but the one for
   // staying unseen.
   claim if result { show.stars() + Int(show.was_seen) == 3 }
@@ -47,7 +47,7 @@ fn wins_by_hiding(loot: [Prop], edit show: Broadcast) -> Bool {
   }
 
   while not show.is_over() { show.apply(:tick) }
-  show.is_won()
+  show.is_won() and show.took() == show.puzzle.par
 }
 
 pub fn nearest_den(spot: Spot) -> Spot {
