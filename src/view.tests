@@ -634,3 +634,39 @@ test "the titles name the first ties with which the simulated puppy wins at par"
   var screen = titles_of(episode)
   expect screen.press().contains(puzzle)
 }
+
+// Starts episode 1, and trots to this spot at top speed.
+fn standing_at(spot: Spot) -> Screen {
+  var screen = titles_of(1)
+  _ = screen.press(" ")
+  player.trot_to(edit screen.app.show, spot)
+  screen
+}
+
+test "a grab cancels a step that's waiting, but not one that's asked for afterwards" {
+  (keys, column, loot, tally) = each(
+    ("aa ", 18, some(Prop.tube), "took 1, par 7, unseen"),
+    ("a a", 17, none, "took 1, par 7, seen"),
+  )
+
+  var screen = standing_at(Spot { x: 19, y: 4 })
+  expect screen.press(keys).contains("ON AIR 0:03")
+  screen.wait(each(1, 8))
+  expect screen.app.show.puppy.spot == Spot { x: column, y: 4 }
+  expect screen.app.show.stock.carried == loot and screen.press().contains(tally)
+}
+
+test "a drop, or a space that gets nothing, leaves a waiting step to be taken" {
+  var screen = standing_at(Spot { x: 3, y: 11 })
+  _ = screen.press("dd ")
+  screen.wait(8)
+  expect screen.app.show.puppy.spot == Spot { x: 5, y: 11 }
+
+  player.trot_to(edit screen.app.show, Spot { x: 3, y: 8 })
+  expect screen.press(" ").contains("You have the honey!")
+  screen.wait(1)
+  _ = screen.press("aa ")
+  screen.wait(8)
+  expect screen.app.show.stock.spot_of(:honey) == Spot { x: 2, y: 8 }
+  expect screen.app.show.puppy.spot == Spot { x: 1, y: 8 }
+}
