@@ -198,6 +198,7 @@ pub fn Broadcast.apply(edit self, action: Action) {
   claim rules.she_waits_until_she_is_free(old self, action, self)
   claim rules.props_are_taken_fairly(old self, action, self)
   claim rules.loot_is_kept_until_dropped_or_caught(old self, action, self)
+  claim rules.the_puppy_moves_only_as_asked(old self, action, self)
   claim rules.only_a_caught_puppy_has_to_sit(old self, self)
   claim rules.a_theft_off_camera_succeeds(old self, action, self)
   claim rules.just_the_grabs_are_counted(old self, self)

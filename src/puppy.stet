@@ -8,7 +8,7 @@ pub type Puppy {
   pub readonly spot: Spot = Spot { x: 3, y: 12 },
   has_stepped: Bool = false,
   // A step that was asked for too soon, which is taken in the next beat.
-  pending: Direction? = none,
+  pub readonly pending: Direction? = none,
   sitting_beats: Size = 0,
   hoarse_beats: Size = 0,
 }

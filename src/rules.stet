@@ -118,6 +118,28 @@ pub spec fn loot_is_kept_until_dropped_or_caught(
   }
 }
 
+// The puppy moves only for a trot key: at once, or in the next beat if its step had to wait. A grab
+// that gets a prop leaves no step waiting, so any later move is for a later key. Neither a bark nor
+// any other space touches the waiting step.
+pub spec fn the_puppy_moves_only_as_asked(
+  before: Broadcast,
+  action: Action,
+  after: Broadcast,
+) -> Bool {
+  (was, puppy) = (before.puppy, after.puppy)
+  has_stayed = puppy.spot == was.spot
+  has_grabbed = before.stock.carried is none and after.stock.carried is not none
+  match action {
+    :trot(direction) => (has_stayed or was.spot.step(direction) == puppy.spot)
+      and (puppy.pending == was.pending or (has_stayed and puppy.pending == direction))
+    :tick => (has_stayed
+        or (was.pending is some(direction) and was.spot.step(direction) == puppy.spot))
+      and (puppy.pending is none or after.is_over())
+    :grab_or_drop | :bark => has_stayed
+      and puppy.pending == if has_grabbed { none } else { was.pending }
+  }
+}
+
 pub spec fn only_a_caught_puppy_has_to_sit(before: Broadcast, after: Broadcast) -> Bool {
   if before.puppy.is_in_disgrace() or not after.puppy.is_in_disgrace() { return true }
   before.stock.carried is some(prop) and is_caught_with(prop, before, after)
