@@ -24,6 +24,7 @@ A *try* is one show of an episode. The rules about the presenter and the props h
     "unseen".
 13. A retry is the same puzzle from the very start: the same moves at the same moments give the same
     show, and the same stars, as on a first try.
+14. Once the puppy has grabbed a prop, it moves only for a trot key pressed after that grab.
 
 ## Other rules
 - Odd episodes wish for the dog bed. Episodes 2, 4, 6 and 8 wish for the lighthouse, pirate ship,
@@ -53,7 +54,8 @@ A *try* is one show of an episode. The rules about the presenter and the props h
 - A prop on the model counts as available. It never comes off, but a new plan may rename it, so that
   a tower "was the mast all along". It still plays one part.
 - The puppy carries one prop at a time, and takes at most eight steps in a second of the show. A
-  step that's asked for too soon is taken in the next beat, even if a grab or a drop comes between.
+  step that's asked for too soon is taken in the next beat, unless a grab gets a prop first. A drop,
+  or a space that gets nothing, leaves it waiting.
 - The cameras and the presenter judge a carried prop at the puppy's spot. It's drawn on the first of
   right, left, up and down that the puppy could stand on, is out of the live shot, is out of her
   sight unless she sees the puppy too, and has neither a lying prop nor the presenter on it. If no

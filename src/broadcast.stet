@@ -276,6 +276,7 @@ fn Broadcast.grab_or_drop(edit self) {
   } else if @prop_to_grab() is some(prop) {
     spot = @stock.spot_of(prop) else panic("it's within reach")
     @stock.grab(prop)
+    @puppy.cancel_step()
     @taken.push_unique(prop)
     before = @plan()
     if @presenter.witness_theft(prop, spot) is some(event) {

@@ -30,6 +30,8 @@ pub fn Puppy.trot(edit self, direction: Direction) {
   }
 }
 
+pub fn Puppy.cancel_step(edit self) { @pending = none }
+
 pub fn Puppy.can_bark(self) -> Bool { @hoarse_beats == 0 and not @is_in_disgrace() }
 
 pub fn Puppy.bark(edit self) { @hoarse_beats = beats_between_barks }
