@@ -670,3 +670,38 @@ test "a drop, or a space that gets nothing, leaves a waiting step to be taken" {
   expect screen.app.show.stock.spot_of(:honey) == Spot { x: 2, y: 8 }
   expect screen.app.show.puppy.spot == Spot { x: 1, y: 8 }
 }
+
+const baguette_shelf = Spot { x: 23, y: 7 }
+
+// Trots to this spot, and waits until the right camera, which alone sees that side, is off.
+fn Screen.sneak_to(edit self, spot: Spot) -> Text {
+  player.trot_to(edit @app.show, spot)
+  while @app.show.director.live == :right { @wait(1) }
+  @press()
+}
+
+fn with_the_cushion_dropped_at(spot: Spot) -> Screen {
+  var screen = standing_at(Spot { x: 23, y: 1 })
+  player.steal(edit screen.app.show, [:cushion], goal: spot)
+  expect screen.app.show.stock.spot_of(:cushion) == spot and screen.app.show.took() == 1
+  screen
+}
+
+test "space takes back a prop that was dropped on another, and the heap shows it" {
+  beside = Spot { x: 24, y: 7 }
+  var screen = with_the_cushion_dropped_at(baguette_shelf)
+  expect screen.sneak_to(baguette_shelf).contains("Space grabs the cushion.")
+  text = screen.sneak_to(beside)
+  expect text.contains("Space grabs the cushion.") and row_of(text, beside).contains("💜🐶")
+
+  _ = screen.sneak_to(each(baguette_shelf, beside))
+  expect screen.press(" ").contains("You have the cushion!") and screen.press().contains("took 1,")
+  expect screen.app.show.stock.spot_of(:baguette) == baguette_shelf
+}
+
+test "a prop that was taken comes first among those beside the puppy, but after one underfoot" {
+  var screen = with_the_cushion_dropped_at(Spot { x: 24, y: 7 })
+  expect screen.sneak_to(Spot { x: 24, y: 8 }).contains("Space grabs the cushion.")
+  expect screen.sneak_to(baguette_shelf).contains("Space grabs the baguette.")
+  expect screen.press(" ").contains("You have the baguette!") and screen.press().contains("took 2,")
+}
