@@ -150,6 +150,12 @@ pub fn Broadcast.prop_to_grab(self) -> Prop? {
     every prop: Prop { not rules.is_there_for_the_taking(prop, self) }
   }
 
+  claim if result is some(chosen) {
+    every prop: Prop {
+      if rules.is_there_for_the_taking(prop, self) { not rules.is_preferred(prop, chosen, self) }
+    }
+  }
+
   @untied_within_reach().first_where(prop => @is_safe_to_grab(prop))
 }
 
@@ -202,6 +208,7 @@ pub fn Broadcast.apply(edit self, action: Action) {
   claim rules.only_a_caught_puppy_has_to_sit(old self, self)
   claim rules.a_theft_off_camera_succeeds(old self, action, self)
   claim rules.just_the_grabs_are_counted(old self, self)
+  claim rules.taking_back_is_free(old self, self)
   claim rules.seen_tells_the_truth(old self, self)
 
   if @is_over() { return }

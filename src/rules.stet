@@ -153,6 +153,21 @@ pub spec fn is_there_for_the_taking(prop: Prop, show: Broadcast) -> Bool {
   spot.distance(puppy) <= 1 and not camera.covers(spot) and not camera.covers(puppy)
 }
 
+// What's underfoot comes before what's a step away. Within each of those, a prop that has been
+// taken comes before one that hasn't.
+pub spec fn is_preferred(prop: Prop, other: Prop, show: Broadcast) -> Bool {
+  is_underfoot = show.stock.spot_of(prop) == show.puppy.spot
+  if is_underfoot != (show.stock.spot_of(other) == show.puppy.spot) { return is_underfoot }
+  show.taken.has(prop) and not show.taken.has(other)
+}
+
+// Nothing new counts as taken while the puppy stands on a prop that it has already taken.
+pub spec fn taking_back_is_free(before: Broadcast, after: Broadcast) -> Bool {
+  every dropped in before.taken {
+    if before.stock.spot_of(dropped) == before.puppy.spot { after.taken == before.taken }
+  }
+}
+
 // A grab comes up empty only if there's nothing to take. A puppy that could never take anything
 // would keep all of the other rules.
 pub spec fn a_theft_off_camera_succeeds(

@@ -77,7 +77,7 @@ fn around(center: Spot) -> List<Spot> {
 fn expected_pictures(show: Broadcast) -> Map<Spot, Prop> {
   (her, puppy) = (show.presenter, show.puppy.spot)
   var shown = Map<Spot, Prop>()
-  for prop in Prop.all {
+  for prop in Prop.all.filter(loot => show.taken.has(loot)) + Prop.all {
     if show.stock.spot_of(prop) is some(spot) and not shown.has(spot) { shown[spot] = prop }
   }
 
@@ -145,4 +145,25 @@ test "wherever the puppy romps, the floor shows each prop where it should" (
     for direction in romp.steps { play(edit show, :trot(direction)) }
     play(edit show, :grab_or_drop)
   }
+}
+
+test "whichever prop is dropped on another's shelf, the heap shows it and space gets it back" (
+  seed: Int,
+  loot: Prop,
+  other: Prop,
+) {
+  var show = player.untied_show(seed)
+  heap = show.stock.homes[Int(other)]
+  player.steal(edit show, [loot], goal: heap)
+  player.trot_to(edit show, Spot { x: heap.x, y: heap.y + 1 })
+  while not show.is_over() and (show.is_in_shot(heap) or show.presenter.spot == heap) {
+    show.apply(:tick)
+  }
+
+  // She may have got to it first.
+  if show.is_over() or show.stock.spot_of(loot) != heap { return }
+
+  expect pictures(show).get(heap) == loot
+  show.apply(:grab_or_drop)
+  expect show.stock.carried == loot and show.took() == 1
 }
