@@ -1,5 +1,11 @@
 # Notes
 
+## Open question
+- Should the simulated puppy count on space to give back a prop that it dropped on another? For now
+  it doesn't, so that episodes 0, 44 and 53 have the ties that the owner named. If it did, it would
+  win those at par with an earlier pair: paper and tube, glue and tube, and glue and wool. Episodes
+  1 to 40 have the same ties either way. To let it, remove `is_muddled` from src/rehearsal.stet.
+
 ## Rules that must always hold
 A *try* is one show of an episode. The rules about the presenter and the props hold within each.
 
@@ -25,6 +31,7 @@ A *try* is one show of an episode. The rules about the presenter and the props h
 13. A retry is the same puzzle from the very start: the same moves at the same moments give the same
     show, and the same stars, as on a first try.
 14. Once the puppy has grabbed a prop, it moves only for a trot key pressed after that grab.
+15. Space never raises took while a prop that the puppy has already taken lies underfoot.
 
 ## Other rules
 - Odd episodes wish for the dog bed. Episodes 2, 4, 6 and 8 wish for the lighthouse, pirate ship,
@@ -36,6 +43,8 @@ A *try* is one show of an episode. The rules about the presenter and the props h
   par, barking and taking four steps a second. If there's none, the episode starts anyway, with the
   first pair and a true par. Episodes 1 to 40 can all be won at par at that pace, and have at least
   twelve different pairs. The shelves and the camera work depend on neither the wish nor the ties.
+- The simulated puppy gives up on a winning set if it has to take a prop back from on top of an
+  untied one that isn't in that set and comes earlier in src/props.stet.
 - Space passes over a tied prop, and a prop that's dropped on one is drawn on top. If only tied
   props are within reach of an empty mouth, the advice says so, unless the puppy is in disgrace.
 - The shelves and the craft book put a tied prop in braces, as in {glue}, for the whole episode.
@@ -63,6 +72,9 @@ A *try* is one show of an episode. The rules about the presenter and the props h
 - What she holds is drawn on the first side, in that order, that she could stand on and that has no
   lying prop, no puppy and no picture of the puppy's prop. If there's none, it's left off too.
 - A grab takes a prop that's underfoot, or else one beside the puppy that's out of the live shot.
+  Within each of those, it prefers one that the puppy has already taken in this try, and then goes
+  by the order in src/props.stet. A heap shows the prop that space would grab from it, and the
+  advice names what space will grab.
 - A puppy that's caught on camera with a prop sits for 2.5 seconds. The prop goes back on its
   shelf, and the presenter is told so. With an empty mouth it may go anywhere.
 - She sees four steps ahead in a wedge, over any furniture, and one step all around. Nobody sees

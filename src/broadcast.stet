@@ -138,11 +138,14 @@ fn Broadcast.is_safe_to_grab(self, prop: Prop) -> Bool {
   @stock.spot_of(prop) is some(spot) and not @is_in_shot(spot) and not @is_in_shot(@puppy.spot)
 }
 
+// Returns them in the order that space prefers: what's underfoot and then what's a step away, and
+// within each of those, what the puppy has already taken first.
 pub fn Broadcast.untied_within_reach(self) -> List<Prop> {
-  @stock.within_reach(@puppy.spot).filter(prop => not @puzzle.is_tied(prop))
+  untied = @stock.within_reach(@puppy.spot).filter(prop => not @puzzle.is_tied(prop))
+  untied.sorted_by(prop => (@stock.spot_of(prop) != @puppy.spot, not @taken.has(prop)))
 }
 
-// Returns the prop that a grab would get, which is the nearest that's untied and safe to take.
+// Returns the prop that a grab would get, which is the first of those that's safe to take.
 pub fn Broadcast.prop_to_grab(self) -> Prop? {
   claim if result is some(prop) {
     rules.is_there_for_the_taking(prop, self)

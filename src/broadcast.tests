@@ -106,6 +106,17 @@ fn Broadcast.place(edit self, prop: Prop, spot: Spot) {
   @stock.drop_at(spot)
 }
 
+test "a prop that's underfoot comes before one that's a step away" {
+  var show = player.untied_show(1)
+  (left, right) = (Spot { x: 0, y: 9 }, Spot { x: 1, y: 9 })
+  show.place(:glue, left)
+  show.place(:tape, right)
+  player.trot_to(edit show, left)
+  expect show.untied_within_reach() == [:glue, :tape]
+  player.trot_to(edit show, right)
+  expect show.untied_within_reach() == [:tape, :glue]
+}
+
 test "of two props beside it, the puppy gets the one that's off camera" {
   var show = player.untied_show(1)
   (on_camera, off_camera) = each((Prop.baguette, Prop.honey), (Prop.honey, Prop.baguette))

@@ -39,6 +39,7 @@ fn wins_at_par_by_hiding(loot: [Prop], edit show: Broadcast) -> Bool {
     while not show.is_over()
         and next_move(show, prop, nearest_den(show.puppy.spot)) is some(action) {
       if show.puppy.can_bark() { show.apply(:bark) }
+      if action == :grab_or_drop and is_muddled(prop, loot, show) { return false }
       show.apply(action)
       for _ in 0..beats_per_move { show.apply(:tick) }
     }
@@ -48,6 +49,15 @@ fn wins_at_par_by_hiding(loot: [Prop], edit show: Broadcast) -> Bool {
 
   while not show.is_over() { show.apply(:tick) }
   show.is_won() and show.took() == show.puzzle.par
+}
+
+// This prop has been dropped on one that isn't loot, and only comes first there because space
+// prefers what has been taken. The understudy doesn't count on that (see NOTES.md).
+fn is_muddled(prop: Prop, loot: [Prop], show: Broadcast) -> Bool {
+  heap = show.stock.spot_of(prop) else return false
+  Prop.all[..Int(prop)].any(other => {
+    show.stock.spot_of(other) == heap and not show.puzzle.is_tied(other) and not loot.has(other)
+  })
 }
 
 pub fn nearest_den(spot: Spot) -> Spot {

@@ -55,8 +55,9 @@ pub fn draw(edit frame: Frame, show: Broadcast) {
   for spot in studio.spots { draw_ground(edit frame, show, spot) }
   for camera in Camera.all { draw_camera(edit frame, show, camera) }
 
-  // A grab takes the first untied prop in a heap, so that one is drawn on top.
-  for prop in reverse Prop.all.sorted_by(other => show.puzzle.is_tied(other)) {
+  // The prop that a grab would take from a heap is drawn on top.
+  from_the_top = Prop.all.sorted_by(prop => (show.puzzle.is_tied(prop), not show.taken.has(prop)))
+  for prop in reverse from_the_top {
     draw_label(edit frame, show, prop)
     if show.stock.spot_of(prop) is some(spot) { draw_icon(edit frame, show, spot, icon(prop)) }
   }

@@ -48,14 +48,13 @@ pub fn Stock.is_stolen(self, prop: Prop) -> Bool {
   @has(prop) and @in_the_open(prop) is none
 }
 
-// Returns the props that are on this spot, and then those that are next to it.
+// Returns the props that are on this spot or next to it.
 pub fn Stock.within_reach(self, from: Spot) -> List<Prop> {
   claim every prop: Prop {
     result.has(prop) == (@spot_of(prop) is some(spot) and spot.distance(from) <= 1)
   }
 
-  near = Prop.all.filter(prop => @spot_of(prop) is some(spot) and spot.distance(from) <= 1)
-  near.sorted_by(prop => @spot_of(prop) != from)
+  Prop.all.filter(prop => @spot_of(prop) is some(spot) and spot.distance(from) <= 1)
 }
 
 pub fn Stock.grab(edit self, prop: Prop) {

@@ -22,14 +22,6 @@ test "a prop can be reached from one step away, but not two" {
   expect stock.within_reach(Spot { x: home.x + 2, y: home.y }).is_empty()
 }
 
-test "a prop that's underfoot comes before one that's a step away" {
-  var stock = full_stock()
-  (left, right) = (Spot { x: 0, y: 9 }, Spot { x: 1, y: 9 })
-  stock.carry_off(:glue, left)
-  stock.carry_off(:tape, right)
-  expect stock.within_reach(left) == [:glue, :tape] and stock.within_reach(right) == [:tape, :glue]
-}
-
 test "a prop is stolen in a mouth or a den, but not on the open floor" {
   var stock = full_stock()
   stock.carry_off(:glue, den)
