@@ -1,4 +1,5 @@
 import ./player
+import ./rehearsal
 
 // Returns an episode in which the puppy is standing on the glue, in the live shot or out of it.
 fn at_the_glue(is_in_shot: Bool) -> Broadcast {
@@ -392,4 +393,72 @@ test "until she looks for a hidden prop, she does and says just what she would h
 
     expect robbed.presenter == calm.presenter and robbed.lines == calm.lines
   }
+}
+
+// Returns episode 16, in which she has just given up on the cushion and announced a cat basket. She
+// has all of the puppet theater but the ball.
+fn settling_for_a_cat_basket() -> Broadcast {
+  var show = Broadcast(16, rehearsal.own_puzzle(16))
+  player.steal(edit show, [:pancake, :tape, :glue, :honey, :ball, :cushion])
+  player.trot_to(edit show, show.stock.spot_of(:ball) else panic("it's in a den"))
+  while not show.is_over() and show.plan().project != :cat_basket { show.apply(:tick) }
+  expect show.presenter.spot == show.stock.homes[Int(Prop.cushion)]
+  show
+}
+
+fn Broadcast.wait_for_her_at(edit self, spot: Spot) {
+  while @presenter.spot != spot {
+    @apply(:tick)
+    expect not @is_over()
+  }
+}
+
+test "as she turns to say goodbye, she sees a prop that's back, and makes the closer project" {
+  var show = settling_for_a_cat_basket()
+  show.apply(:grab_or_drop)
+
+  // The puppy creeps up with the ball while she walks back to the table.
+  for (goal, cue) in [
+    (Spot { x: 1, y: 8 }, Spot { x: 21, y: 9 }),
+    (Spot { x: 12, y: 8 }, Spot { x: 17, y: 7 }),
+    (Spot { x: 15, y: 8 }, Spot { x: 17, y: 6 }),
+  ] {
+    player.trot_to(edit show, goal)
+    show.wait_for_her_at(cue)
+  }
+
+  show.apply(:grab_or_drop)
+  expect show.stock.spot_of(:ball) == Spot { x: 15, y: 8 } and timestamp(show.time) == "3:06"
+  show.wait_for_her_at(studio.workplace)
+  expect show.plan().project == :cat_basket
+
+  while show.presenter.facing != :down { show.apply(:tick) }
+  expect show.lines.last() is some(line) and line.remark.text.contains("It's a puppet theater.")
+  player.watch_to_the_end(edit show)
+  expect show.is_won() and show.presenter.model.last() == :ball
+}
+
+test "if the prop stays in its den, she still finishes the further project" {
+  var show = settling_for_a_cat_basket()
+  player.watch_to_the_end(edit show)
+  expect show.plan().project == :cat_basket and timestamp(show.time) == "3:09"
+}
+
+test "as she turns to say goodbye, she sees what the puppy carries, and finishes a beat later" {
+  front = Spot { x: 13, y: 8 }
+  var show = player.untied_show(1)
+  while show.presenter.model.size < 5 { show.apply(:tick) }
+
+  // The bark turns her away, and adds three seconds to the five that the last part takes.
+  free_at = show.time + 8s
+  show.apply(:bark)
+  show.place(:wool, front)
+  player.trot_to(edit show, front)
+  while show.time < free_at { show.apply(:tick) }
+  show.apply(:grab_or_drop)
+  expect show.stock.carried == :wool and not show.was_seen
+
+  player.watch_to_the_end(edit show)
+  expect show.was_seen and show.presenter.mind.misses(:wool)
+  expect show.plan().project == :castle and show.time == free_at + beat * 2
 }
