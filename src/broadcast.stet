@@ -81,6 +81,7 @@ pub type Broadcast {
 
 pub fn Broadcast.new(seed: Int, take puzzle: Puzzle) -> Broadcast {
   claim result.taken.is_empty() and not result.was_seen
+  claim rules.she_overlooks_nothing(result)
 
   var rng = random.new(seed)
   layout = stock.shuffled_layout(edit rng)
@@ -185,6 +186,9 @@ pub fn Broadcast.apply(edit self, action: Action) {
       @presenter.mind.expected_spot(prop) == spot
     }
   }
+
+  // She overlooks nothing as a show starts, so that holds to the very end, even as she finishes.
+  claim if rules.she_overlooks_nothing(old self) { rules.she_overlooks_nothing(self) }
 
   // The viewers never see a prop being snatched.
   claim if @stock.carried is some(prop) and (old @stock).spot_of(prop) is some(spot) {

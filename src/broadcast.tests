@@ -295,8 +295,7 @@ fn checked_apply(edit show: Broadcast, action: Action) {
   is_first_grab = had is none and show.stock.carried is some(prop) and not taken.has(prop)
   expect show.took() == taken.size + Int(is_first_grab)
   is_spotted = show.stock.carried is some(prop) and (watched.has(prop) or her.sees(show.puppy.spot))
-  expect show.was_seen
-    == (was_seen or show.puppy.is_in_disgrace() or (is_spotted and not show.is_over()))
+  expect show.was_seen == (was_seen or show.puppy.is_in_disgrace() or is_spotted)
 
   if show.stock.carried is not none { expect not show.is_in_shot(show.puppy.spot) }
   if had is none and action != :grab_or_drop { expect show.stock.carried is none }

@@ -19,6 +19,13 @@ pub spec fn she_sees_it_grabbed(prop: Prop, before: Broadcast, after: Broadcast)
   is_lying_in_her_sight(prop, before) and after.stock.carried == prop
 }
 
+// All that's in her sight is as she believes, and a puppy that's carrying something there is seen.
+pub spec fn she_overlooks_nothing(show: Broadcast) -> Bool {
+  (her, puppy) = (show.presenter, show.puppy.spot)
+  if show.stock.carried is not none and her.sees(puppy) and not show.was_seen { return false }
+  every prop: Prop { not her.overlooks(prop, show.stock, puppy) }
+}
+
 // She comes to believe that a prop is back, or has moved, only if it's really there, and she sees
 // it, has just looked for it, or has been shown it by the floor manager.
 pub spec fn she_finds_props_fairly(before: Broadcast, action: Action, after: Broadcast) -> Bool {
