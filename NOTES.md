@@ -32,6 +32,7 @@ A *try* is one show of an episode. The rules about the presenter and the props h
     show, and the same stars, as on a first try.
 14. Once the puppy has grabbed a prop, it moves only for a trot key pressed after that grab.
 15. Space never raises took while a prop that the puppy has already taken lies underfoot.
+16. She never finishes while overlooking a prop that's in her sight.
 
 ## Other rules
 - Odd episodes wish for the dog bed. Episodes 2, 4, 6 and 8 wish for the lighthouse, pirate ship,
@@ -85,6 +86,8 @@ A *try* is one show of an episode. The rules about the presenter and the props h
   the whole set, and finds it if it's lying anywhere outside a den.
 - A prop that she has given up on counts again once it's lying in her sight. She takes in all that
   she can see at once, with an excuse for each prop that isn't as she believed.
+- If she has to turn to the front to finish, that takes a beat, in which she takes in what's in her
+  sight as at any other moment. If that gives her a closer project, she announces it and carries on.
 - Among the ways to make a project, she first uses the most props that she has already picked up,
   and then the fewest stand-ins. What she has picked up and can't use is decoration.
 - A bark stalls her for three seconds, and the puppy can bark every ten. Its WOOF covers

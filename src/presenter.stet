@@ -230,8 +230,12 @@ pub fn Presenter.work(edit self, edit stock: Stock) -> Event? {
     return none
   }
 
+  has_just_turned = @facing != :down
   @facing = :down
   prop = @holding else {
+    // She gets a glance at what's in front of the table before she says goodbye.
+    if has_just_turned { return none }
+
     @has_finished = true
     return :finished
   }
