@@ -705,3 +705,36 @@ test "a prop that was taken comes first among those beside the puppy, but after 
   expect screen.sneak_to(baguette_shelf).contains("Space grabs the baguette.")
   expect screen.press(" ").contains("You have the baguette!") and screen.press().contains("took 2,")
 }
+
+// The pointer is over the subtitles.
+const wheel_up = "\x1b[<64;10;20M"
+const wheel_down = "\x1b[<65;10;20M"
+const page_up = "\x1b[5~"
+const page_down = "\x1b[6~"
+
+// They lie between the advice and the key hints.
+fn subtitles_in(text: Str) -> Text {
+  rows = text.lines()
+  rows[stage.rows + 2..rows.size - 1].join("\n")
+}
+
+test "the subtitles stay scrolled until her next line, and then follow her again" {
+  var screen = titles_of(1)
+  _ = screen.press(" ")
+  while screen.app.show.time < 40s { screen.wait(1) }
+  scrolled = subtitles_in(screen.press(each(wheel_up, page_up)))
+  expect scrolled.contains("Hello!") and not scrolled.contains("👩")
+
+  said = screen.app.show.lines.size
+  while screen.app.show.lines.size == said {
+    expect subtitles_in(screen.press()) == scrolled
+    screen.wait(1)
+  }
+
+  expect subtitles_in(screen.press()).lines().last() is some(row)
+    and row.starts_with("👩 {screen.app.show.lines[said].remark.text}")
+
+  while screen.app.show.time < 72s { screen.wait(1) }
+  expect subtitles_in(screen.press()).lines().last() is some(row)
+    and row.starts_with("👩 Now, take your glue.")
+}
