@@ -738,3 +738,39 @@ test "the subtitles stay scrolled until her next line, and then follow her again
   expect subtitles_in(screen.press()).lines().last() is some(row)
     and row.starts_with("👩 Now, take your glue.")
 }
+
+const scroll_keys: List<Str> = [wheel_up, page_up, wheel_down, page_down]
+
+test "however the subtitles are scrolled, each new line shows as if they never had been" (
+  steps: [(u8, u8); 8],
+) {
+  keys = scroll_keys + ["b", "w", " ", "qn"]
+  var reader = live_screen()
+  while reader.app.show.lines.size < 8 { reader.app.show.apply(:tick) }
+  var shown = subtitles_in(reader.press())
+  for (choice, beats) in steps {
+    key = keys[choice % keys.size]
+    for at in 0..=beats % 32 {
+      said = reader.app.show.lines.size
+      if at == 0 { _ = reader.press(key) } else { reader.wait(1) }
+      if reader.app.show.is_over() { return }
+
+      before = replace(edit shown, subtitles_in(reader.press()))
+      if reader.app.show.lines.size > said {
+        var unscrolled = Screen { app: copy reader.app, session: ui.Session.new((80, 24)) }
+        expect shown == subtitles_in(unscrolled.press()) and shown.contains("👩")
+      } else if at > 0 or not scroll_keys.has(key) {
+        expect shown == before
+      }
+    }
+  }
+}
+
+test "if a scroll and a new line arrive together, the later one decides what's shown" {
+  scroll = each(wheel_up, page_up)
+  (keys, is_at_end) = each(("{scroll}b", true), ("b{scroll}", false))
+  var screen = live_screen()
+  while screen.app.show.lines.size < 8 { screen.app.show.apply(:tick) }
+  _ = screen.press()
+  expect subtitles_in(screen.press(keys)).contains("👩") == is_at_end
+}
