@@ -32,12 +32,17 @@ It needs a terminal of at least 80 by 24 that can show emoji.
 | `b` | bark, which stalls her and turns her toward you |
 | `c` | pause, and read her craft book |
 | `f` | turn fast forward on or off |
+| Page Up, Page Down or the wheel | scroll her subtitles |
 | `r` | retry the same puzzle, which asks first during a show: `y` restarts, and `n` carries on |
 | `q` | quit, which asks first during a show: `y` leaves, and `n` carries on |
 
 Hide props in a den (`~~`). Keep them out of the live shot (`//`) and the next one (`--`). Her sight
 is the dots. She makes the first project in her book that she believes she can finish, so doom all
 that are above your wish (🐶). Steal too much, and the cat gets a basket.
+
+Her subtitles stay where you scroll them until she says a new line, and then return to their end and
+follow her again. They also open at their end when you come back from the craft book, or from a
+terminal that was too small. For the wheel, point at them.
 
 Each episode has two props tied to their shelves, marked as in `{glue}`, which she can use and you
 can't take. Par is the fewest thefts that will do. A win gets one star, a second if you grabbed no

@@ -305,4 +305,8 @@ fn subtitles(show: Broadcast) {
       ui.text(remark.text, style: Style { bold: is_latest, dim: not is_latest }, width: :fill)
     })
   })
+
+  if ui.has_changed("lines said", "{show.lines.size}") {
+    ui.scroll_to("subtitles", show.lines.size)
+  }
 }

@@ -734,7 +734,8 @@ test "the subtitles stay scrolled until her next line, and then follow her again
   expect subtitles_in(screen.press()).lines().last() is some(row)
     and row.starts_with("👩 {screen.app.show.lines[said].remark.text}")
 
-  while screen.app.show.time < 72s { screen.wait(1) }
+  while screen.app.show.time <= 72s { screen.wait(1) }
+  expect screen.press().contains("ON AIR 1:12")
   expect subtitles_in(screen.press()).lines().last() is some(row)
     and row.starts_with("👩 Now, take your glue.")
 }
