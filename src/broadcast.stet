@@ -247,9 +247,17 @@ pub fn Broadcast.apply(edit self, action: Action) {
   prove rules.nothing_vanishes_before_her_eyes(old self, self)
   prove rules.props_are_taken_fairly(old self, action, self)
   prove rules.a_theft_off_camera_succeeds(old self, action, self)
+  prove rules.her_search_is_thorough(old self, action, self)
+  prove rules.taking_back_is_free(old self, self)
+  prove rules.just_the_grabs_are_counted(old self, self)
+  prove if @puppy.is_in_disgrace() { (old @puppy).is_in_disgrace() }
+  prove if @stock.carried is not none and @is_in_shot(@puppy.spot) {
+    @stock.carried == old @stock.carried
+  }
 
   // These come last, so that they judge the same scene that the player is about to see.
   @catch_thief()
+  prove rules.her_search_is_thorough(old self, action, self)
   @let_her_glance()
 
   // Her glance passes over a prop that she has already given up on, but that still counts as seen.
@@ -282,6 +290,12 @@ fn Broadcast.grab_or_drop(edit self) {
   }
 
   claim rules.a_theft_off_camera_succeeds(old self, :grab_or_drop, self)
+  claim rules.taking_back_is_free(old self, self)
+  claim rules.just_the_grabs_are_counted(old self, self)
+  claim rules.the_puppy_moves_only_as_asked(old self, :grab_or_drop, self)
+  claim @was_seen
+    == (old @was_seen
+      or (@stock.carried is some(prop) and rules.she_sees_it_grabbed(prop, old self, self)))
 
   if @puppy.is_in_disgrace() { return }
 
@@ -312,6 +326,7 @@ fn Broadcast.catch_thief(edit self) {
   proved require not @is_over()
 
   claim @stock.carried == if @is_in_shot(@puppy.spot) { none } else { old @stock.carried }
+  claim if @stock.carried == old @stock.carried { identical(self, old self) } else { @was_seen }
   claim every prop: Prop {
     if old @stock.carried == prop and @is_in_shot(@puppy.spot) {
       @stock.spot_of(prop) == (old @stock).homes[Int(prop)]
@@ -341,6 +356,19 @@ fn Broadcast.let_her_glance(edit self) {
   claim terminates
   claim @presenter.has_only_glanced(old @presenter, @stock, @puppy.spot)
   claim every prop: Prop { not @presenter.overlooks(prop, @stock, @puppy.spot) }
+  claim every prop: Prop {
+    if @presenter.mind.misses(prop) and not (old @presenter).mind.misses(prop) {
+      @stock.carried == prop and @presenter.sees(@puppy.spot)
+    }
+  }
+
+  claim every prop: Prop {
+    if (old @presenter).mind.misses(prop) and @stock.in_the_open(prop) is none {
+      @presenter.mind.misses(prop)
+    }
+  }
+
+  claim every spot: Spot { @presenter.sees(spot) == (old @presenter).sees(spot) }
 
   loop {
     // Each glance puts one belief right, and changes nothing else about her.
