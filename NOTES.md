@@ -52,8 +52,8 @@ A *try* is one show of an episode. The rules about the presenter and the props h
 - Par is the fewest untied props whose absence makes the wish her closest project. "Took" counts
   the different props that the puppy has grabbed, even those that it dropped or lost.
 - A loss gets no stars. A win gets one, another if took is no more than par, and another if the
-  puppy stayed unseen. It's seen once it's caught on camera, or she sees a prop grabbed or carried
-  while the show is on, even one that she'd given up on. A bark or an empty mouth costs nothing.
+  puppy stayed unseen. It's seen once it's caught on camera, or she sees a prop grabbed or carried,
+  even one that she'd given up on. A bark or an empty mouth costs nothing.
 - The report's line of tied props is wrapped like the rest of it, if `--tied` makes it too long.
 - `--wish` and `--tied` apply only to the run's first episode and its retries. An unknown name, a
   repeated prop or ties that leave no par are refused before the screen is taken, with one line and

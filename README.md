@@ -28,7 +28,7 @@ It needs a terminal of at least 80 by 24 that can show emoji.
 | Key | What it does |
 |-|-|
 | arrows, `wasd` or `hjkl` | trot |
-| space | grab the prop beside you, or drop it |
+| space | grab the prop underfoot or beside you, or drop it |
 | `b` | bark, which stalls her and turns her toward you |
 | `c` | pause, and read her craft book |
 | `f` | turn fast forward on or off |
@@ -83,8 +83,15 @@ eight to a second.
 - She comes to believe that a prop is back, or has moved, only when it's really there, and she sees
   it, has just looked for it, or is told that the puppy was caught with it.
 - When she looks for a prop, she finds it if it's lying anywhere outside a den.
-- While the show is on, she never overlooks a prop in her sight, whether it's lying or carried. If
+- She never overlooks a prop in her sight, whether it's lying or carried, even as she finishes. If
   it's grabbed from a spot in her sight she knows at once, even if she can't see the puppy.
+
+**Trotting and grabbing**
+- The puppy moves only for a trot, at once or in the next beat. Once it has grabbed a prop, it moves
+  only for a trot that was asked for after that grab.
+- Of the props that it could get, a grab prefers one that's underfoot to one that's a step away, and
+  within each of those, one that the puppy has already taken.
+- "Took" never rises while a prop that the puppy has already taken lies underfoot.
 
 **Cameras and barks**
 - While the show is on, the puppy never takes or keeps a prop in the live shot. If it's caught, it
@@ -99,10 +106,11 @@ eight to a second.
 - Every puzzle has a true par: there are that many untied props without which she'd choose the wish,
   and nobody ever wins having taken fewer. That there's time to steal them isn't proved.
 - Ties are refused for having no par only if no choice of thefts would make her choose the wish.
+- A simulated show only counts toward an episode's ties if it was won at par.
 - A tied prop stays on its shelf until she picks it up.
 - A prop counts as taken exactly when it has been in the puppy's mouth, so "took" never falls.
 - The puppy starts unseen, and is seen from the moment that it's caught on camera or she sees a prop
-  grabbed or carried, while the show is on. Nothing else makes it seen, and that's never undone.
+  grabbed or carried. Nothing else makes it seen, and that's never undone.
 - There are stars exactly when she has finished the wish: three if it was at par and unseen, one if
   it was neither, and otherwise two.
 
@@ -134,13 +142,14 @@ props' shapes and stickiness, and the parts in her book. They don't rule out a p
 
 - That the book's order is the order of closeness to the castle.
 - Which spots the cameras can see, and how long a camera's warning lasts.
-- That a grab prefers a prop that's underfoot to one that's a step away.
+- That a waiting step is still taken after a drop, or a space that gets nothing.
+- That turning to the front to finish takes her just one beat.
 - That the puppy takes at most eight steps a second, sits for 2.5 seconds, and can bark every ten.
 - That she can walk to every open spot, faces the way that she walks, and builds at the table.
 - That a prop in a den changes nothing that she does or says until she looks for it.
 - That she always finds some project (for all 16,384 sets of props), that the show ends wherever
   the props are left, and that a player has time to win episodes 1 to 40 at par.
-- Which wish an episode has, and that its two ties spoil one of the smallest winning sets.
+- Which wish and ties an episode has, and that its two ties spoil one of the smallest winning sets.
 - What `--wish` and `--tied` accept, and that they only apply to the first episode.
 - The verdicts and their hints, and how the wish, the ties, par and the stars are shown and printed.
 - What she says, that each mishap and change of plan gets an excuse, and that the printed
@@ -152,7 +161,8 @@ props' shapes and stickiness, and the parts in her book. They don't rule out a p
   moments give the same screens and stars as on a first try.
 - That the reports are printed once each, oldest first, after `q`, Ctrl-C or a signal.
 - The keys, the pauses and the screen, including that it draws the shots and her sight where they
-  are, and that a heap shows the prop that space would grab.
+  are, and that a heap shows, and the advice names, the prop that space would grab.
+- That the subtitles stay where they're scrolled until her next line, and then follow her.
 
 ## What's checked at run time
 
