@@ -759,6 +759,7 @@ test "however the subtitles are scrolled, each new line shows as if they never h
       before = replace(edit shown, subtitles_in(reader.press()))
       if reader.app.show.lines.size > said {
         var unscrolled = Screen { app: copy reader.app, session: ui.Session.new((80, 24)) }
+        _ = unscrolled.press()  // A scrollbar's length only settles in its second frame.
         expect shown == subtitles_in(unscrolled.press()) and shown.contains("👩")
       } else if at > 0 or not scroll_keys.has(key) {
         expect shown == before
