@@ -4,7 +4,7 @@
 - Should the simulated puppy count on space to give back a prop that it dropped on another? For now
   it doesn't, so that episodes 0, 44 and 53 have the ties that the owner named. If it did, it would
   win those at par with an earlier pair: paper and tube, glue and tube, and glue and wool. Episodes
-  1 to 40 have the same ties either way. To let it, remove `is_muddled` from src/rehearsal.stet.
+  1 to 40 keep their own ties either way. To let it, remove `is_muddled` from src/rehearsal.stet.
 
 ## Rules that must always hold
 A *try* is one show of an episode. The rules about the presenter and the props hold within each.
