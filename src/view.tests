@@ -45,6 +45,8 @@ test "any keys can be pressed on a screen of any size" (columns: u8, rows: u8, c
     screen.wait(1)
   }
 
+  // While r is asking, q does nothing and y restarts.
+  if screen.app.question == :retry { _ = screen.press("n") }
   _ = screen.press("qy")
   expect screen.session.has_quit()
 }
