@@ -55,11 +55,11 @@ pub type Broadcast {
   claim every method { @stock.homes == (old self).stock.homes }
 
   // A prop that hasn't been taken is on its shelf until she picks it up, and she never misses it.
-  claim every prop: Prop { not @stock.homes[Int(prop)].is_hidden() }
+  claim every prop: Prop { not @stock.home_of(prop).is_hidden() }
   claim every prop: Prop {
     if not @taken.has(prop) {
       not @presenter.mind.misses(prop)
-        and (@stock.spot_of(prop) == @stock.homes[Int(prop)] or @presenter.mind.picked_up.has(prop))
+        and (@stock.spot_of(prop) == @stock.home_of(prop) or @presenter.mind.picked_up.has(prop))
     }
   }
 
@@ -329,7 +329,7 @@ fn Broadcast.catch_thief(edit self) {
   claim if @stock.carried == old @stock.carried { identical(self, old self) } else { @was_seen }
   claim every prop: Prop {
     if old @stock.carried == prop and @is_in_shot(@puppy.spot) {
-      @stock.spot_of(prop) == (old @stock).homes[Int(prop)]
+      @stock.spot_of(prop) == (old @stock).home_of(prop)
         and @presenter.mind.expected_spot(prop) == @stock.spot_of(prop)
         and @puppy.is_in_disgrace()
     } else {
@@ -345,7 +345,7 @@ fn Broadcast.catch_thief(edit self) {
   @puppy.sit_in_disgrace()
   @was_seen = true
   before = @plan()
-  event = @presenter.hear_of_rescue(prop, @stock.homes[Int(prop)])
+  event = @presenter.hear_of_rescue(prop, @stock.home_of(prop))
   @narrate(event, before)
 }
 

@@ -4,7 +4,7 @@ import ./rehearsal
 // Returns an episode in which the puppy is standing on the glue, in the live shot or out of it.
 fn at_the_glue(is_in_shot: Bool) -> Broadcast {
   var show = player.untied_show(1)
-  player.trot_to(edit show, show.stock.homes[Int(Prop.glue)])
+  player.trot_to(edit show, show.stock.home_of(:glue))
   while show.is_in_shot(show.puppy.spot) != is_in_shot { show.apply(:tick) }
   show
 }
@@ -89,7 +89,7 @@ test "a puppy at her heels can't take what she has picked up, or what's on the m
 
 test "she sees a prop go from the edge of her sight, though the puppy is just beyond it" {
   var show = player.untied_show(4)
-  shelf = show.stock.homes[Int(Prop.carton)]
+  shelf = show.stock.home_of(:carton)
   player.trot_to(edit show, Spot { x: shelf.x - 1, y: shelf.y })
   while not show.presenter.sees(shelf) { show.apply(:tick) }
 
@@ -132,7 +132,7 @@ test "of two props beside it, the puppy gets the one that's off camera" {
 
 test "space passes over a tied prop underfoot, for one that's a step away" {
   var show = player.chosen_show(1, :bed, [:honey])
-  shelf = show.stock.homes[Int(Prop.honey)]
+  shelf = show.stock.home_of(:honey)
   player.trot_to(edit show, shelf)
   show.apply(:grab_or_drop)
   expect show.is_safe_to_grab(:honey) and show.stock.carried is none
@@ -401,7 +401,7 @@ fn settling_for_a_cat_basket() -> Broadcast {
   player.steal(edit show, [:pancake, :tape, :glue, :honey, :ball, :cushion])
   player.trot_to(edit show, show.stock.spot_of(:ball) else panic("it's in a den"))
   while not show.is_over() and show.plan().project != :cat_basket { show.apply(:tick) }
-  expect show.presenter.spot == show.stock.homes[Int(Prop.cushion)]
+  expect show.presenter.spot == show.stock.home_of(:cushion)
   show
 }
 

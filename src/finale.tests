@@ -62,7 +62,7 @@ fn lighthouse_at_par() -> Broadcast {
 }
 
 fn grab_the_wool(edit show: Broadcast) {
-  player.trot_to(edit show, show.stock.homes[Int(Prop.wool)])
+  player.trot_to(edit show, show.stock.home_of(:wool))
   while show.prop_to_grab() != :wool or show.presenter.sees(show.puppy.spot) {
     expect not show.is_over()
     show.apply(:tick)
@@ -147,7 +147,7 @@ test "the transcript has every excuse in order, and no other chatter" (
 
 test "the transcript is whole when it has hundreds of excuses, and the same ones over again" {
   var show = player.untied_show(4)
-  shelf = show.stock.homes[Int(Prop.carton)]
+  shelf = show.stock.home_of(:carton)
   player.trot_to(edit show, shelf)
   while not show.presenter.sees(shelf) { show.apply(:tick) }
   for _ in 0..300 { show.apply(:grab_or_drop) }

@@ -117,7 +117,7 @@ pub spec fn loot_is_kept_until_dropped_or_caught(
   if action == :grab_or_drop and not before.puppy.is_in_disgrace() {
     lying is some(spot) and (spot == after.puppy.spot or spot.is_in_den_with(after.puppy.spot))
   } else if is_caught_with(prop, before, after) {
-    lying == before.stock.homes[Int(prop)]
+    lying == before.stock.home_of(prop)
       and after.presenter.mind.expected_spot(prop) == lying
       and after.puppy.is_in_disgrace()
   } else {

@@ -145,7 +145,7 @@ fn draw_icon(edit frame: Frame, show: Broadcast, spot: Spot, picture: Str) {
 
 // A prop's name is on the shelf behind its place, and fades when it has gone.
 fn draw_label(edit frame: Frame, show: Broadcast, prop: Prop) {
-  home = show.stock.homes[Int(prop)]
+  home = show.stock.home_of(prop)
   color: Color = if show.stock.spot_of(prop) == home { :numbered(230) } else { :numbered(243) }
   label = if show.puzzle.is_tied(prop) { marked_as_tied(prop.name) } else { " {prop.name} " }
   frame.put(home.x * 2 + 1 - label.size / 2, home.y - 1, label, Style {

@@ -153,7 +153,7 @@ test "whichever prop is dropped on another's shelf, the heap shows it and space 
   other: Prop,
 ) {
   var show = player.untied_show(seed)
-  heap = show.stock.homes[Int(other)]
+  heap = show.stock.home_of(other)
   player.steal(edit show, [loot], goal: heap)
   player.trot_to(edit show, Spot { x: heap.x, y: heap.y + 1 })
   while not show.is_over() and (show.is_in_shot(heap) or show.presenter.spot == heap) {

@@ -29,6 +29,9 @@ pub fn Stock.new(homes: Layout) -> Stock {
   Stock { homes, spots }
 }
 
+// Returns the prop's place in front of its shelf, wherever it is now.
+pub fn Stock.home_of(self, prop: Prop) -> Spot { @homes[Int(prop)] }
+
 // Returns none if the presenter or the puppy has it.
 pub fn Stock.spot_of(self, prop: Prop) -> Spot? { @spots[Int(prop)] }
 
@@ -80,7 +83,7 @@ fn Stock.room_near(self, spot: Spot) -> Spot {
 
 pub fn Stock.return_to_shelf(edit self) {
   prop = @carried else return
-  @spots[Int(prop)] = @homes[Int(prop)]
+  @spots[Int(prop)] = @home_of(prop)
   @carried = none
 }
 

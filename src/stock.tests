@@ -17,7 +17,7 @@ test "each prop starts in a place of its own" (seed: Int) {
 
 test "a prop can be reached from one step away, but not two" {
   stock = full_stock()
-  home = stock.homes[Int(Prop.glue)]
+  home = stock.home_of(:glue)
   expect stock.within_reach(Spot { x: home.x + 1, y: home.y + 1 }) == [:glue]
   expect stock.within_reach(Spot { x: home.x + 2, y: home.y }).is_empty()
 }
@@ -30,7 +30,7 @@ test "a prop is stolen in a mouth or a den, but not on the open floor" {
   expect Prop.all.filter(prop => stock.is_stolen(prop)) == [:glue, :honey]
 
   stock.return_to_shelf()
-  expect stock.carried is none and stock.spot_of(:honey) == stock.homes[Int(Prop.honey)]
+  expect stock.carried is none and stock.spot_of(:honey) == stock.home_of(:honey)
 }
 
 test "a hoard spreads over its den, and piles up when that's full" {

@@ -109,7 +109,7 @@ test "arrows and letters trot" {
 
 test "space grabs and drops" {
   var screen = live_screen()
-  player.trot_to(edit screen.app.show, screen.app.show.stock.homes[Int(Prop.glue)])
+  player.trot_to(edit screen.app.show, screen.app.show.stock.home_of(:glue))
   while not screen.press().contains("Space grabs the glue.") { screen.wait(1) }
   expect screen.press(" ").contains("You have the glue!")
   expect screen.press(" ").contains("Space grabs the glue.")
@@ -178,7 +178,7 @@ test "however props lie around the puppy, space grabs one that's drawn, as the a
 
 test "the puppy is told when it has been caught, and when the camera is in its way" {
   var screen = live_screen()
-  player.trot_to(edit screen.app.show, screen.app.show.stock.homes[Int(Prop.glue)])
+  player.trot_to(edit screen.app.show, screen.app.show.stock.home_of(:glue))
   while not screen.press().contains("Space grabs the glue.") { screen.wait(1) }
   _ = screen.press(" ")
   while screen.app.show.stock.carried is not none { screen.wait(1) }
@@ -247,7 +247,7 @@ test "the advice says that a prop is tied, and one that's dropped on it is drawn
   (tied, loose) = each((Prop.honey, Prop.tape), (Prop.tape, Prop.honey))
   var screen = live_screen()
   screen.app.show = player.chosen_show(1, :bed, [tied])
-  shelf = screen.app.show.stock.homes[Int(tied)]
+  shelf = screen.app.show.stock.home_of(tied)
   player.trot_to(edit screen.app.show, Spot { x: shelf.x, y: shelf.y + 1 })
   if tied == :honey { expect screen.app.show.puppy.spot == Spot { x: 3, y: 8 } }
   text = screen.press()
@@ -271,7 +271,7 @@ test "the shelves and the craft book mark just the tied props" {
   screen.app.show = player.chosen_show(1, :lighthouse, tied)
   (floor, book) = (screen.press(), screen.press("c"))
   for prop in Prop.all {
-    shelf = floor.lines()[screen.app.show.stock.homes[Int(prop)].y]
+    shelf = floor.lines()[screen.app.show.stock.home_of(prop).y]
     expect shelf.contains("\{{prop.name}}") == tied.has(prop)
     expect book.contains("\{{stage.icon(prop)} {prop.name}}") == tied.has(prop)
   }
