@@ -1,5 +1,6 @@
 import ./player
 import ./rehearsal
+import ./stock { place }
 
 // Returns an episode in which the puppy is standing on the glue, in the live shot or out of it.
 fn at_the_glue(is_in_shot: Bool) -> Broadcast {
@@ -100,18 +101,11 @@ test "she sees a prop go from the edge of her sight, though the puppy is just be
   expect show.tally() == "took 1, par 5, seen"
 }
 
-// Moves a prop without the puppy's help, and without any time passing.
-fn Broadcast.place(edit self, prop: Prop, spot: Spot) {
-  @stock.grab(prop)
-  expect @stock.carried == prop
-  @stock.drop_at(spot)
-}
-
 test "a prop that's underfoot comes before one that's a step away" {
   var show = player.untied_show(1)
   (left, right) = (Spot { x: 0, y: 9 }, Spot { x: 1, y: 9 })
-  show.place(:glue, left)
-  show.place(:tape, right)
+  place(edit show.stock, :glue, left)
+  place(edit show.stock, :tape, right)
   player.trot_to(edit show, left)
   expect show.untied_within_reach() == [:glue, :tape]
   player.trot_to(edit show, right)
@@ -121,8 +115,8 @@ test "a prop that's underfoot comes before one that's a step away" {
 test "of two props beside it, the puppy gets the one that's off camera" {
   var show = player.untied_show(1)
   (on_camera, off_camera) = each((Prop.baguette, Prop.honey), (Prop.honey, Prop.baguette))
-  show.place(on_camera, Spot { x: 11, y: 11 })
-  show.place(off_camera, Spot { x: 9, y: 11 })
+  place(edit show.stock, on_camera, Spot { x: 11, y: 11 })
+  place(edit show.stock, off_camera, Spot { x: 9, y: 11 })
   player.trot_to(edit show, Spot { x: 10, y: 11 })
   expect show.is_safe_to_grab(off_camera) and not show.is_safe_to_grab(on_camera)
 
@@ -137,7 +131,7 @@ test "space passes over a tied prop underfoot, for one that's a step away" {
   show.apply(:grab_or_drop)
   expect show.is_safe_to_grab(:honey) and show.stock.carried is none
 
-  show.place(:wool, Spot { x: shelf.x - 1, y: shelf.y })
+  place(edit show.stock, :wool, Spot { x: shelf.x - 1, y: shelf.y })
   show.apply(:grab_or_drop)
   expect show.stock.carried == :wool and show.stock.spot_of(:honey) == shelf
 }
@@ -152,7 +146,7 @@ test "she uses a tied prop like any other" {
 // Returns an episode in which she has given up on the glue, and so on the castle.
 fn without_glue() -> Broadcast {
   var show = player.untied_show(1)
-  for prop in [Prop.glue, :tape, :honey] { show.place(prop, Spot { x: 0, y: 13 }) }
+  for prop in [Prop.glue, :tape, :honey] { place(edit show.stock, prop, Spot { x: 0, y: 13 }) }
   while show.plan().project == :castle { show.apply(:tick) }
   show
 }
@@ -165,7 +159,10 @@ test "the excuse for a new project renames what's on the model" {
 test "a lost prop counts again as soon as she sees it, even in a heap that she only passes" {
   heap = Spot { x: 8, y: 11 }
   var show = without_glue()
-  for prop in [Prop.baguette, :shoebox, :ball, :cushion, :glue] { show.place(prop, heap) }
+  for prop in [Prop.baguette, :shoebox, :ball, :cushion, :glue] {
+    place(edit show.stock, prop, heap)
+  }
+
   while not show.presenter.sees(heap) {
     expect show.presenter.mind.misses(:glue) and not show.is_over()
     show.apply(:tick)
@@ -179,7 +176,7 @@ test "a lost prop counts again as soon as she sees it, even in a heap that she o
 test "a lost prop stays lost if it's put back where she never looks" {
   corner = Spot { x: 26, y: 11 }
   var show = without_glue()
-  show.place(:glue, corner)
+  place(edit show.stock, :glue, corner)
   while not show.is_over() {
     show.apply(:tick)
     expect not show.presenter.sees(corner) and show.presenter.mind.misses(:glue)
@@ -190,7 +187,7 @@ test "a lost prop stays lost if it's put back where she never looks" {
 
 test "she sees the puppy carry a prop that she has given up on, though she says nothing" {
   var show = player.untied_show(1)
-  show.place(:glue, show.puppy.spot)
+  place(edit show.stock, :glue, show.puppy.spot)
   expect show.presenter.witness_theft(:glue, studio.workplace) == :saw_taken(:glue)
   show.apply(:grab_or_drop)
   player.trot_to(edit show, Spot { x: 9, y: 8 })
@@ -348,7 +345,7 @@ fn Broadcast.ransack(edit self, fates: [Fate; props.count]) {
       :strewn(choice) => open_floor[choice % open_floor.size]
     }
 
-    @place(prop, to)
+    place(edit @stock, prop, to)
   }
 }
 
@@ -381,7 +378,7 @@ test "until she looks for a hidden prop, she does and says just what she would h
   loot: List<Prop>,
 ) {
   var calm = player.untied_show(seed), robbed = player.untied_show(seed)
-  for prop in Set.of(loot) { robbed.place(prop, Spot { x: 0, y: 13 }) }
+  for prop in Set.of(loot) { place(edit robbed.stock, prop, Spot { x: 0, y: 13 }) }
   while not calm.is_over() {
     calm.apply(:tick)
     robbed.apply(:tick)
@@ -451,7 +448,7 @@ test "as she turns to say goodbye, she sees what the puppy carries, and finishes
   // The bark turns her away, and adds three seconds to the five that the last part takes.
   free_at = show.time + 8s
   show.apply(:bark)
-  show.place(:wool, front)
+  place(edit show.stock, :wool, front)
   player.trot_to(edit show, front)
   while show.time < free_at { show.apply(:tick) }
   show.apply(:grab_or_drop)

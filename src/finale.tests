@@ -1,5 +1,6 @@
 import ./player
 import ./props { Prop }
+import ./rehearsal
 import ./studio { Spot }
 
 fn episode_without(loot: [Prop], seed: Int = 1) -> Broadcast {
@@ -56,7 +57,7 @@ fn outcome(take show: Broadcast) -> List<Text> {
 fn lighthouse_at_par() -> Broadcast {
   var show = player.chosen_show(5, :lighthouse, [:tube, :glue])
   show.apply(:bark)
-  player.steal(edit show, [:roll], goal: Spot { x: 1, y: 11 })
+  player.carry(edit show, :roll, to: Spot { x: 1, y: 11 })
   player.steal(edit show, [:roll, :baguette])
   show
 }
@@ -104,7 +105,7 @@ test "a dog bed that wasn't wished for gets no stars" {
   var show = player.chosen_show(1, :ship, [])
   player.steal(edit show, [:glue, :honey, :tape, :paper])
   while not show.is_over() and not show.was_seen {
-    show.apply(player.next_move(show, :pancake, goal: show.presenter.spot) else :tick)
+    show.apply(rehearsal.next_move(show, :pancake, goal: show.presenter.spot) else :tick)
     show.apply(:tick)
   }
 

@@ -15,19 +15,30 @@ pub fn chosen_show(seed: Int, wish: Wish, tied: [Prop]) -> Broadcast {
 }
 
 // Returns the next move in hiding a prop, or none once it's in a den or the presenter has it.
-// With a `goal`, it leaves the prop there and not in a den.
-pub fn next_move(show: Broadcast, prop: Prop, goal: Spot? = none) -> Action? {
-  rehearsal.next_move(show, prop, goal else rehearsal.nearest_den(show.puppy.spot))
+pub fn next_move(show: Broadcast, prop: Prop) -> Action? {
+  rehearsal.next_move(show, prop, rehearsal.nearest_den(show.puppy.spot))
 }
 
-// It goes at half of the puppy's top speed, which is about what a person manages.
-pub fn steal(edit show: Broadcast, wanted: [Prop], goal: Spot? = none) {
+// This is half of the puppy's top speed, which is about what a person manages.
+fn make_move(edit show: Broadcast, action: Action) {
+  show.apply(action)
+  show.apply(:tick)
+  show.apply(:tick)
+}
+
+// Hides each of these in a den, unless she gets to it first.
+pub fn steal(edit show: Broadcast, wanted: [Prop]) {
   for prop in wanted {
-    while not show.is_over() and next_move(show, prop, goal) is some(action) {
-      show.apply(action)
-      show.apply(:tick)
-      show.apply(:tick)
+    while not show.is_over() and next_move(show, prop) is some(action) {
+      make_move(edit show, action)
     }
+  }
+}
+
+// Fetches a prop and leaves it on this spot, unless she gets to it first.
+pub fn carry(edit show: Broadcast, prop: Prop, to: Spot) {
+  while not show.is_over() and rehearsal.next_move(show, prop, to) is some(action) {
+    make_move(edit show, action)
   }
 }
 

@@ -1,4 +1,5 @@
 import random
+import ./stock { place }
 
 const den = Spot { x: 3, y: 12 }
 
@@ -6,11 +7,6 @@ fn opening(seed: Int = 1) -> (Presenter, Stock) {
   var rng = random.new(seed)
   layout = stock.shuffled_layout(edit rng)
   (Presenter(layout), Stock(layout))
-}
-
-fn move(edit shelves: Stock, prop: Prop, to: Spot) {
-  shelves.grab(prop)
-  shelves.drop_at(to)
 }
 
 fn work_to_the_end(edit her: Presenter, edit shelves: Stock) -> List<Event> {
@@ -32,8 +28,8 @@ test "left alone, she makes the castle" (seed: Int) {
 
 test "she doesn't miss the glue until she goes for it, even if she passes its shelf" (seed: Int) {
   var (her, shelves) = opening(seed)
-  move(edit shelves, :glue, den)
-  move(edit shelves, :cushion, den)
+  place(edit shelves, :glue, den)
+  place(edit shelves, :cushion, den)
   events = work_to_the_end(edit her, edit shelves)
   expect events[7..9] == [:attached(:cloth), :looked_in_vain(:glue)]
   expect not her.mind.misses(:cushion)
@@ -41,7 +37,7 @@ test "she doesn't miss the glue until she goes for it, even if she passes its sh
 
 test "a prop that's left in the open is found" {
   var (her, shelves) = opening()
-  move(edit shelves, :carton, Spot { x: 4, y: 13 })
+  place(edit shelves, :carton, Spot { x: 4, y: 13 })
   events = work_to_the_end(edit her, edit shelves)
   expect events[..2] == [:found_moved(:carton), :picked_up(:carton)]
 }
@@ -50,11 +46,11 @@ test "she walks around a den, even to get from one side of it to the other" {
   var (her, shelves) = opening()
   beside_den = Spot { x: 4, y: 13 }
   for (prop, spot) in [(Prop.carton, beside_den), (Prop.shoebox, Spot { x: 0, y: 11 })] {
-    move(edit shelves, prop, spot)
+    place(edit shelves, prop, spot)
     her.mind.find(prop, spot)
   }
 
-  move(edit shelves, :carton, den)
+  place(edit shelves, :carton, den)
   while not her.has_finished {
     _ = her.work(edit shelves)
     expect not her.spot.is_hidden()
@@ -139,7 +135,7 @@ test "a bark turns her around, so that she sees what the puppy has" {
 
 test "a prop that's on the model takes a part in the next plan" {
   var (her, shelves) = opening()
-  for prop in [Prop.glue, :tape, :honey] { move(edit shelves, prop, den) }
+  for prop in [Prop.glue, :tape, :honey] { place(edit shelves, prop, den) }
   _ = work_to_the_end(edit her, edit shelves)
   expect her.mind.plan.project == :ship
   expect her.model == [:carton, :tube, :roll, :cloth, :paper, :pancake]
@@ -147,7 +143,7 @@ test "a prop that's on the model takes a part in the next plan" {
 
 test "with nothing left at all, she still finishes" {
   var (her, shelves) = opening()
-  for prop in Prop.all { move(edit shelves, prop, den) }
+  for prop in Prop.all { place(edit shelves, prop, den) }
   _ = work_to_the_end(edit her, edit shelves)
   expect her.mind.plan.project == :sculpture and her.model.is_empty()
 }

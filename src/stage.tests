@@ -154,7 +154,7 @@ test "whichever prop is dropped on another's shelf, the heap shows it and space 
 ) {
   var show = player.untied_show(seed)
   heap = show.stock.home_of(other)
-  player.steal(edit show, [loot], goal: heap)
+  player.carry(edit show, loot, to: heap)
   player.trot_to(edit show, Spot { x: heap.x, y: heap.y + 1 })
   while not show.is_over() and (show.is_in_shot(heap) or show.presenter.spot == heap) {
     show.apply(:tick)

@@ -5,10 +5,11 @@ fn full_stock(seed: Int = 1) -> Stock {
   Stock(shuffled_layout(edit rng))
 }
 
-fn Stock.carry_off(edit self, prop: Prop, to: Spot) {
-  @grab(prop)
-  expect @carried == prop
-  @drop_at(to)
+// Moves a prop without the puppy's help, and without any time passing.
+pub fn place(edit stock: Stock, prop: Prop, spot: Spot) {
+  stock.grab(prop)
+  expect stock.carried == prop
+  stock.drop_at(spot)
 }
 
 test "each prop starts in a place of its own" (seed: Int) {
@@ -24,8 +25,8 @@ test "a prop can be reached from one step away, but not two" {
 
 test "a prop is stolen in a mouth or a den, but not on the open floor" {
   var stock = full_stock()
-  stock.carry_off(:glue, den)
-  stock.carry_off(:tape, Spot { x: 4, y: 12 })
+  place(edit stock, :glue, den)
+  place(edit stock, :tape, Spot { x: 4, y: 12 })
   stock.grab(:honey)
   expect Prop.all.filter(prop => stock.is_stolen(prop)) == [:glue, :honey]
 
@@ -35,7 +36,7 @@ test "a prop is stolen in a mouth or a den, but not on the open floor" {
 
 test "a hoard spreads over its den, and piles up when that's full" {
   var stock = full_stock()
-  for prop in Prop.all { stock.carry_off(prop, den) }
+  for prop in Prop.all { place(edit stock, prop, den) }
   expect Set.of(stock.spots).size == 8
   expect stock.spots.all(place => place is some(spot) and spot.is_hidden() and spot.x < 4)
 }

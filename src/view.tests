@@ -123,7 +123,7 @@ fn row_of(text: Str, spot: Spot) -> Text { text.lines()[spot.y + 1] }
 test "a heap shows the prop that space would grab from it" {
   var screen = live_screen()
   heap = Spot { x: 0, y: 8 }
-  player.steal(edit screen.app.show, [:baguette, :honey], goal: heap)
+  for prop in [Prop.baguette, :honey] { player.carry(edit screen.app.show, prop, to: heap) }
   player.trot_to(edit screen.app.show, wings)
   expect row_of(screen.press(), heap).contains("🥖")
   expect screen.press(" ").contains("You have the baguette!")
@@ -155,7 +155,7 @@ test "however props lie around the puppy, space grabs one that's drawn, as the a
   var screen = live_screen()
   screen.app.show = player.untied_show(seed)
   for (prop, side) in loot {
-    player.steal(edit screen.app.show, [prop], goal: wings.step(side))
+    player.carry(edit screen.app.show, prop, to: wings.step(side) else panic("it's open floor"))
   }
 
   player.trot_to(edit screen.app.show, wings)
@@ -254,7 +254,7 @@ test "the advice says that a prop is tied, and one that's dropped on it is drawn
   expect text.contains("The {tied.title} is tied down.") and screen.press(" ") == text
   expect text.contains("took 0, par {if tied == :honey { 5 } else { 6 }}, unseen")
 
-  player.steal(edit screen.app.show, [loose], goal: shelf)
+  player.carry(edit screen.app.show, loose, to: shelf)
   player.trot_to(edit screen.app.show, Spot { x: shelf.x, y: shelf.y + 1 })
   while not screen.app.show.is_in_shot(shelf) { screen.wait(1) }
   expect screen.press().contains("The {loose.title}! But wait")
@@ -424,7 +424,7 @@ test "whatever is pressed while q or r asks, the player comes back to just what 
   // The puppy could trot any way, grab or bark, and there are enough subtitles to scroll.
   while screen.app.show.lines.size < 8 { screen.app.show.apply(:tick) }
   player.trot_to(edit screen.app.show, wings)
-  player.steal(edit screen.app.show, [:honey], goal: wings)
+  player.carry(edit screen.app.show, :honey, to: wings)
   expect screen.press().contains("Space grabs the honey.")
 
   text = screen.press(each("", "f", "c", "fc", "\x1b[5~"))
@@ -684,7 +684,7 @@ fn Screen.sneak_to(edit self, spot: Spot) -> Text {
 
 fn with_the_cushion_dropped_at(spot: Spot) -> Screen {
   var screen = standing_at(Spot { x: 23, y: 1 })
-  player.steal(edit screen.app.show, [:cushion], goal: spot)
+  player.carry(edit screen.app.show, :cushion, to: spot)
   expect screen.app.show.stock.spot_of(:cushion) == spot and screen.app.show.took() == 1
   screen
 }
