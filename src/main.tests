@@ -14,6 +14,45 @@ with Env = FakeEnv.new(),
   Stdout, Console = FakeStdout.new(),
   Terminal = FakeTerminal.new()
 
+fn app_for(arguments: Str) -> App {
+  first_episode(cli.parse<Options>("puppy", arguments.words().list()))
+}
+
+// Lets episode 7 run to its end, and at three minutes types these keys on its closing screen.
+fn finish_episode_7(keys: Str) {
+  run_as_written()
+  Env.arguments = ["--episode", "7"]
+  Stdin.after(1s, " ")
+  Stdin.after(3m, keys)
+}
+
+// Puts episode 3 on the air with a puzzle that isn't its own.
+fn start_chosen_robot_puzzle() {
+  run_as_written()
+  Env.arguments = ["--episode", "3", "--wish", "robot", "--tied", "none"]
+  Stdin.after(1s, " ")
+}
+
+// Returns what was printed after the program left the alternate screen.
+fn left_in_terminal() -> Text {
+  output = Stdout.out.utf8_lossy()
+  Text(output.cut_text("\x1b[?1049l").1 else panic("it never left"))
+}
+
+// The output is played on a terminal emulator, since only each screen's changes were sent.
+fn last_screen() -> Text {
+  var screen = tui.Pane.new(80, 24, 0)
+  _ = screen.push(Stdout.out.cut_bytes("\x1b[?1049l").0)
+  screen.frame(0).text()
+}
+
+// What an episode leaves if the puppy does nothing.
+fn quiet_report(episode: Int) -> Text {
+  var show = Broadcast(episode, rehearsal.own_puzzle(episode))
+  player.watch_to_the_end(edit show)
+  "EPISODE {episode}\n{finale.report(show).join("\n")}\n"
+}
+
 test "q and y quit, and the terminal is put back" {
   // If the q were lost, the program would rightly keep running.
   run_as_written()
@@ -33,37 +72,13 @@ test "a finished episode is left in the terminal, and an unfinished one isn't" {
   expect Stdout.out.ends_with("HER EXCUSES\nShe didn't need any. What a good dog.\n") == is_over
 }
 
-// Returns what was printed after the program left the alternate screen.
-fn left_in_terminal() -> Text {
-  output = Stdout.out.utf8_lossy()
-  Text(output.cut_text("\x1b[?1049l").1 else panic("it never left"))
-}
-
-// What an episode leaves if the puppy does nothing.
-fn quiet_report(episode: Int) -> Text {
-  var show = Broadcast(episode, rehearsal.own_puzzle(episode))
-  player.watch_to_the_end(edit show)
-  "EPISODE {episode}\n{finale.report(show).join("\n")}\n"
-}
-
 test "each finished episode is left in the terminal, oldest first, and nothing of the next" {
-  run_as_written()
-  Env.arguments = ["--episode", "7"]
-  Stdin.after(1s, " ")
-  Stdin.after(3m, "n ")
+  finish_episode_7("n ")
   Stdin.after(6m, "n ")
   Stdin.after(6m + 5s, "q")
   Stdin.after(6m + 6s, "y")
   expect main() == 0
   expect left_in_terminal() == "{quiet_report(7)}\n{quiet_report(8)}"
-}
-
-// Episode 7 ends before this, and if `keys` go on to episode 8, that's under way.
-fn finish_episode_7(keys: Str) {
-  run_as_written()
-  Env.arguments = ["--episode", "7"]
-  Stdin.after(1s, " ")
-  Stdin.after(3m, keys)
 }
 
 test "Ctrl-C leaves a finished episode's report once, even while q or r is asking" {
@@ -108,10 +123,6 @@ test "an episode that isn't a number is refused" {
   expect main() == 2 and Terminal.mode is :normal
 }
 
-fn app_for(arguments: Str) -> App {
-  first_episode(cli.parse<Options>("puppy", arguments.words().list()))
-}
-
 test "a random episode is odd" {
   for _ in 0..12 { expect app_for("--tied none").episode % 2 == 1 }
 }
@@ -141,17 +152,8 @@ test "a puzzle that can't be played is refused in one line, before the screen is
   expect Log.lines is [line] and line.contains(reason)
 }
 
-// The output is played on a terminal emulator, since only each screen's changes were sent.
-fn last_screen() -> Text {
-  var screen = tui.Pane.new(80, 24, 0)
-  _ = screen.push(Stdout.out.cut_bytes("\x1b[?1049l").0)
-  screen.frame(0).text()
-}
-
 test "a chosen puzzle is only for the first episode" {
-  run_as_written()
-  Env.arguments = ["--episode", "3", "--wish", "robot", "--tied", "none"]
-  Stdin.after(1s, " ")
+  start_chosen_robot_puzzle()
   Stdin.after(3m, "n")
   Stdin.after(3m + 2s, "q")
   expect main() == 0
@@ -166,9 +168,7 @@ test "a chosen puzzle is only for the first episode" {
 }
 
 test "a chosen puzzle is kept through retries from the studio and the craft book" {
-  run_as_written()
-  Env.arguments = ["--episode", "3", "--wish", "robot", "--tied", "none"]
-  Stdin.after(1s, " ")
+  start_chosen_robot_puzzle()
   Stdin.after(2s, each("ry", "ry cry"))
   Stdin.after(3s, "q")
   expect main() == 0 and left_in_terminal() == ""
@@ -179,9 +179,7 @@ test "a chosen puzzle is kept through retries from the studio and the craft book
 }
 
 test "a retry after n is of the next episode's own puzzle" {
-  run_as_written()
-  Env.arguments = ["--episode", "3", "--wish", "robot", "--tied", "none"]
-  Stdin.after(1s, " ")
+  start_chosen_robot_puzzle()
   Stdin.after(3m, "n ")
   Stdin.after(3m + 1s, "ry")
   Stdin.after(3m + 2s, "q")
