@@ -5,10 +5,8 @@ import ./puzzles { Puzzle, Wish }
 import ./rehearsal
 import ./studio { Spot }
 
-const untied_bed = Puzzle.of(:bed, []) else panic("it has a par")
-
 // An episode in which the puppy wishes for the dog bed, and may take anything.
-pub fn untied_show(seed: Int) -> Broadcast { Broadcast(seed, untied_bed) }
+pub fn untied_show(seed: Int) -> Broadcast { Broadcast(seed, puzzles.untied_bed) }
 
 pub fn chosen_show(seed: Int, wish: Wish, tied: [Prop]) -> Broadcast {
   Broadcast(seed, Puzzle.of(wish, tied) else panic("these ties leave no par"))

@@ -1,3 +1,24 @@
+// Most tests play this puzzle. It's written out because solving it is too slow to do for each of
+// their shows, or as a constant while they're built.
+pub const untied_bed = Puzzle {
+  wish: :bed,
+  tied: [],
+  par: 5,
+  solutions: [
+    [:tube, :roll, :baguette, :ball, :tape],
+    [:cloth, :paper, :tape, :glue, :honey],
+    [:cloth, :pancake, :tape, :glue, :honey],
+    [:paper, :pancake, :tape, :glue, :honey],
+    [:cloth, :ball, :tape, :glue, :honey],
+    [:paper, :ball, :tape, :glue, :honey],
+    [:pancake, :ball, :tape, :glue, :honey],
+  ],
+}
+
+test "the puzzle that's written out for the tests is the one that the program works out" {
+  expect Puzzle.of(:bed, []) == untied_bed
+}
+
 fn par_of(wish: Wish, tied: [Prop]) -> Int? { Puzzle.of(wish, tied)?.par }
 
 test "ties can raise par" {
