@@ -6,6 +6,7 @@ import extra/tui
 import ./broadcast { Broadcast }
 import ./finale
 import ./player
+import ./screens { Screen }
 
 with Env = FakeEnv.new(),
   Log = FakeLog.new(),
@@ -192,14 +193,9 @@ test "a retry after n is of the next episode's own puzzle" {
 }
 
 test "a retry of a random episode opens just the titles that the program did" {
-  var app = app_for(""), session = ui.Session.new((80, 24)), screens = List<Text>()
-  for keys in ["", " ", "ry"] {
-    session.send_keys(keys)
-    frame = session.render((edit provider) => with ui.View = edit provider { view.draw(edit app) })
-    screens.push(frame.text())
-  }
-
-  expect screens[1].contains("ON AIR 0:00") and screens[2] == screens[0]
+  var screen = Screen(app_for(""))
+  titles = screen.press()
+  expect screen.press(" ").contains("ON AIR 0:00") and screen.press("ry") == titles
 }
 
 test "Ctrl-C isn't a success" {

@@ -1,42 +1,21 @@
-// A Session runs the view with no terminal.
 import ./player
 import ./props { Prop }
+import ./screens {
+  Screen, down_arrow, end_key, episode_on_air, episode_titles, escape, home_key, is_unchanged,
+  leave_question, left_arrow, line_with, page_down, page_up, retry_question, right_arrow, row_of,
+  untied_on_air, untied_titles, up_arrow, wheel_down, wheel_up, wings,
+}
 import ./studio { Spot }
 
-type Screen { app: App, session: ui.Session }
-
-fn Screen.new() -> Screen {
-  Screen { app: App { episode: 1, show: player.untied_show(1) }, session: ui.Session.new((80, 24)) }
-}
-
-// Types these keys, and returns what's on the screen.
-fn Screen.press(edit self, keys: Str = "") -> Text {
-  @session.send_keys(keys)
-  @session.render((edit provider) => with ui.View = edit provider { draw(edit @app) }).text()
-}
-
-fn Screen.wait(edit self, beats: Int) {
-  for _ in 0..beats {
-    @session.advance(broadcast.beat)
-    _ = @press()
-  }
-}
-
-fn live_screen() -> Screen {
-  var screen = Screen()
-  _ = screen.press(" ")
-  screen
-}
-
 test "the show doesn't start until the player is ready" {
-  var screen = Screen()
+  var screen = untied_titles()
   screen.wait(80)
   expect screen.press().contains("drop it where she'll see it.")
   expect screen.press(each(" ", "\r")).contains("ON AIR 0:00")
 }
 
 test "any keys can be pressed on a screen of any size" (columns: u8, rows: u8, choices: List<u8>) {
-  var screen = Screen()
+  var screen = untied_titles()
   screen.session.resize((Int(columns), Int(rows)))
   _ = screen.press()
   for choice in choices {
@@ -52,7 +31,7 @@ test "any keys can be pressed on a screen of any size" (columns: u8, rows: u8, c
 }
 
 test "the studio shows every prop with its name, the live camera and her greeting" {
-  var screen = live_screen()
+  var screen = untied_on_air()
   text = screen.press()
   for prop in Prop.all {
     expect text.contains(stage.icon(prop)) and text.contains(" {prop.name}")
@@ -65,7 +44,7 @@ test "the floor shows the live shot, the next one and her sight just where they 
   seed: Int,
   beats: u8,
 ) {
-  var screen = live_screen()
+  var screen = untied_on_air()
   screen.app.show = player.untied_show(seed)
   for _ in 0..beats { screen.app.show.apply(:tick) }
   while screen.app.show.director.next is none { screen.app.show.apply(:tick) }
@@ -95,33 +74,28 @@ test "the floor shows the live shot, the next one and her sight just where they 
 }
 
 test "arrows and letters trot" {
-  var screen = live_screen()
-  for key in each(["\x1b[A", "\x1b[C"], ["w", "d"], ["k", "l"]) {
+  var screen = untied_on_air()
+  for key in each([up_arrow, right_arrow], ["w", "d"], ["k", "l"]) {
     _ = screen.press(key)
     screen.wait(1)
   }
 
   expect screen.app.show.puppy.spot == Spot { x: 4, y: 11 }
-  _ = screen.press(each("\x1b[B\x1b[D", "sa", "jh"))
+  _ = screen.press(each("{down_arrow}{left_arrow}", "sa", "jh"))
   screen.wait(1)
   expect screen.app.show.puppy.spot == Spot { x: 3, y: 12 }
 }
 
 test "space grabs and drops" {
-  var screen = live_screen()
+  var screen = untied_on_air()
   player.trot_to(edit screen.app.show, screen.app.show.stock.home_of(:glue))
   while not screen.press().contains("Space grabs the glue.") { screen.wait(1) }
   expect screen.press(" ").contains("You have the glue!")
   expect screen.press(" ").contains("Space grabs the glue.")
 }
 
-// No camera sees this spot or those around it, and the summary has no props in their rows.
-const wings = Spot { x: 1, y: 8 }
-
-fn row_of(text: Str, spot: Spot) -> Text { text.lines()[spot.y + 1] }
-
 test "a heap shows the prop that space would grab from it" {
-  var screen = live_screen()
+  var screen = untied_on_air()
   heap = Spot { x: 0, y: 8 }
   for prop in [Prop.baguette, :honey] { player.carry(edit screen.app.show, prop, to: heap) }
   player.trot_to(edit screen.app.show, wings)
@@ -130,7 +104,7 @@ test "a heap shows the prop that space would grab from it" {
 }
 
 test "a prop with no side to be drawn on is left off the floor, and the advice names it" {
-  var screen = live_screen()
+  var screen = untied_on_air()
   edit show = screen.app.show
   (right, above, corner) = (Spot { x: 1, y: 13 }, Spot { x: 0, y: 12 }, Spot { x: 0, y: 13 })
   for (prop, spot) in [(Prop.honey, right), (Prop.tape, above), (Prop.pancake, corner)] {
@@ -152,7 +126,7 @@ test "however props lie around the puppy, space grabs one that's drawn, as the a
   seed: Int,
   loot: [(Prop, Direction); 3],
 ) {
-  var screen = live_screen()
+  var screen = untied_on_air()
   screen.app.show = player.untied_show(seed)
   for (prop, side) in loot {
     player.carry(edit screen.app.show, prop, to: wings.step(side) else panic("it's open floor"))
@@ -177,7 +151,7 @@ test "however props lie around the puppy, space grabs one that's drawn, as the a
 }
 
 test "the puppy is told when it has been caught, and when the camera is in its way" {
-  var screen = live_screen()
+  var screen = untied_on_air()
   player.trot_to(edit screen.app.show, screen.app.show.stock.home_of(:glue))
   while not screen.press().contains("Space grabs the glue.") { screen.wait(1) }
   _ = screen.press(" ")
@@ -188,7 +162,7 @@ test "the puppy is told when it has been caught, and when the camera is in its w
 }
 
 test "the show waits while the terminal is too small" {
-  var screen = live_screen()
+  var screen = untied_on_air()
   screen.wait(8)
   screen.session.resize(each((79, 24), (80, 23)))
   expect screen.press().contains("at least 80 by 24")
@@ -198,7 +172,7 @@ test "the show waits while the terminal is too small" {
 }
 
 test "the craft book pauses the show" {
-  var screen = live_screen()
+  var screen = untied_on_air()
   text = screen.press("c")
   expect text.contains("boxy + soft + soft + flat")
   expect text.contains("gluey  💿 tape  🧴 glue  🍯 honey") and text.contains("too late to steal")
@@ -206,15 +180,10 @@ test "the craft book pauses the show" {
   expect screen.press("c").contains("ON AIR 0:00")
 }
 
-fn line_with(text: Str, words: Str) -> Text {
-  text.lines().first_where(line => line.contains(words)) else panic("no line has {words}")
-}
-
 test "the titles name and picture the wish, and the book marks it" {
   episode = each(1, 2, 4, 6, 8)
   wish = puzzles.wish_for(episode).project
-  var screen = Screen()
-  screen.app = App(episode, rehearsal.own_puzzle(episode))
+  var screen = episode_titles(episode)
   titles = screen.press()
   expect titles.contains("You would prefer a {wish.title}.")
   expect titles.contains("dog bed") == (wish == :dog_bed)
@@ -226,14 +195,14 @@ test "the titles name and picture the wish, and the book marks it" {
 }
 
 test "the summary has room for the longest wish, even when it's doomed" {
-  var screen = live_screen()
+  var screen = untied_on_air()
   screen.app.show = player.chosen_show(1, :theater, [])
   player.steal(edit screen.app.show, [:ball, :tape])
   expect line_with(screen.press(), "puppet theater 🐶").ends_with("doomed")
 }
 
 test "the titles give par and name the tied props, however many there are" {
-  var screen = Screen()
+  var screen = untied_titles()
   screen.app.show = player.chosen_show(1, :bed, [:tube, :glue])
   expect screen.press().contains("Par is 6. Tied down: glue, tube.")
 
@@ -245,7 +214,7 @@ test "the titles give par and name the tied props, however many there are" {
 
 test "the advice says that a prop is tied, and one that's dropped on it is drawn on top" {
   (tied, loose) = each((Prop.honey, Prop.tape), (Prop.tape, Prop.honey))
-  var screen = live_screen()
+  var screen = untied_on_air()
   screen.app.show = player.chosen_show(1, :bed, [tied])
   shelf = screen.app.show.stock.home_of(tied)
   player.trot_to(edit screen.app.show, Spot { x: shelf.x, y: shelf.y + 1 })
@@ -267,7 +236,7 @@ test "the advice says that a prop is tied, and one that's dropped on it is drawn
 
 test "the shelves and the craft book mark just the tied props" {
   tied = each([Prop.glue, :baguette][..], Prop.all[2..])
-  var screen = live_screen()
+  var screen = untied_on_air()
   screen.app.show = player.chosen_show(1, :lighthouse, tied)
   (floor, book) = (screen.press(), screen.press("c"))
   for prop in Prop.all {
@@ -280,7 +249,7 @@ test "the shelves and the craft book mark just the tied props" {
 }
 
 test "the player can see that the castle is doomed before she can" {
-  var screen = live_screen()
+  var screen = untied_on_air()
   player.steal(edit screen.app.show, [:glue, :honey, :tape])
   expect line_with(screen.press(), "> model castle").ends_with("doomed")
   expect line_with(screen.press(), "mortar").ends_with("stolen!")
@@ -292,19 +261,19 @@ test "the player can see that the castle is doomed before she can" {
 }
 
 test "the show ends with the object and the transcript, and n starts another" {
-  var screen = live_screen()
+  var screen = untied_on_air()
   player.steal(edit screen.app.show, [:glue, :honey, :tape, :paper, :pancake])
   player.watch_to_the_end(edit screen.app.show)
   text = screen.press()
   expect text.contains("TODAY SHE MADE A DOG BED") and text.contains("HER EXCUSES")
-  expect screen.press("\x1b[F").contains("one dog bed, exactly as promised")
+  expect screen.press(end_key).contains("one dog bed, exactly as promised")
   expect screen.press("n").contains("You would prefer a lighthouse.")
   screen.wait(16)
   expect screen.press(" ").contains("ON AIR 0:00") and screen.app.episode == 2
 }
 
 test "each episode's report is kept as it was, through a run of them" {
-  var screen = live_screen(), expected = List<Text>()
+  var screen = untied_on_air(), expected = List<Text>()
   for episode in 1..=12 {
     loot = screen.app.show.puzzle.solutions[0]
     if episode % 2 == 0 { player.steal(edit screen.app.show, loot) }
@@ -320,20 +289,20 @@ test "each episode's report is kept as it was, through a run of them" {
 }
 
 test "b barks" {
-  var screen = live_screen()
+  var screen = untied_on_air()
   expect screen.press("b").contains("WOOF")
   screen.wait(8)
   expect not screen.press("b").contains("WOOF")
 }
 
 test "no key moves the show's clock" {
-  var screen = live_screen()
-  _ = screen.press("wasdhjkl\x1b[A\x1b[B\x1b[C\x1b[D bccff")
+  var screen = untied_on_air()
+  _ = screen.press("wasdhjkl{up_arrow}{down_arrow}{right_arrow}{left_arrow} bccff")
   expect screen.app.show.time == 0s and screen.app.show.excuses().size == 1
 }
 
 test "f runs the show four times as fast, until it's pressed again" {
-  var screen = live_screen()
+  var screen = untied_on_air()
   _ = screen.press("f")
   for _ in 0..32 {
     screen.session.advance(broadcast.beat / 4)
@@ -344,18 +313,15 @@ test "f runs the show four times as fast, until it's pressed again" {
   expect screen.press("f").contains("ON AIR 0:04")
 }
 
-const question = "Leave the show? y leaves, n carries on."
-const retry_question = "Start again? y restarts, n carries on."
-
 test "q pauses the show and asks, and the trot key that answers isn't a step" {
-  var screen = live_screen()
+  var screen = untied_on_air()
   screen.wait(16)
-  expect screen.press("q").contains(question)
+  expect screen.press("q").contains(leave_question)
   screen.wait(80)
-  expect screen.press("q").contains(question) and screen.press("b").contains(question)
+  expect screen.press("q").contains(leave_question) and screen.press("b").contains(leave_question)
 
   text = screen.press("w")
-  expect text.contains("ON AIR 0:02") and not text.contains(question)
+  expect text.contains("ON AIR 0:02") and not text.contains(leave_question)
   expect screen.app.show.puppy.spot == Spot { x: 3, y: 12 } and screen.app.show.puppy.can_bark()
 
   _ = screen.press("w")
@@ -365,14 +331,14 @@ test "q pauses the show and asks, and the trot key that answers isn't a step" {
 }
 
 test "in the craft book, q and Esc leave the book open" {
-  var screen = live_screen()
-  expect screen.press("cq").contains(question)
-  text = screen.press("\x1b")
-  expect text.contains("THE CRAFT BOOK") and not text.contains(question)
+  var screen = untied_on_air()
+  expect screen.press("cq").contains(leave_question)
+  text = screen.press(escape)
+  expect text.contains("THE CRAFT BOOK") and not text.contains(leave_question)
 }
 
 test "y leaves the studio or the craft book, but only once q has asked" {
-  var screen = live_screen()
+  var screen = untied_on_air()
   _ = screen.press(each("", "c"))
   _ = screen.press("yq")
   expect not screen.session.has_quit()
@@ -381,7 +347,7 @@ test "y leaves the studio or the craft book, but only once q has asked" {
 }
 
 test "q quits at once on the titles, on the closing screen and while the terminal is too small" {
-  var titles = Screen(), closing = live_screen(), small = live_screen()
+  var titles = untied_titles(), closing = untied_on_air(), small = untied_on_air()
   player.watch_to_the_end(edit closing.app.show)
   _ = small.press(each("", "c", "q", "r"))
   small.session.resize((79, 24))
@@ -394,40 +360,59 @@ test "q quits at once on the titles, on the closing screen and while the termina
 }
 
 test "the question outlasts a spell in a terminal that's too small" {
-  var screen = live_screen()
+  var screen = untied_on_air()
   _ = screen.press("q")
   screen.session.resize((79, 24))
   _ = screen.press("yn")
   screen.session.resize((80, 24))
-  expect screen.press().contains(question) and not screen.session.has_quit()
-}
-
-fn is_unchanged(app: App, before: App) -> Bool {
-  (now, was) = (app.show, before.show)
-  (now.time, now.puppy, now.presenter, now.stock, now.lines, app.scene, app.is_fast)
-    == (was.time, was.puppy, was.presenter, was.stock, was.lines, before.scene, before.is_fast)
+  expect screen.press().contains(leave_question) and not screen.session.has_quit()
 }
 
 const carry_on_keys: List<Str> = [
-  "n", "\x1b", " ", "w", "a", "s", "d", "h", "j", "k", "l", "\x1b[A", "\x1b[B", "\x1b[C", "\x1b[D",
+  "n",
+  escape,
+  " ",
+  "w",
+  "a",
+  "s",
+  "d",
+  "h",
+  "j",
+  "k",
+  "l",
+  up_arrow,
+  down_arrow,
+  right_arrow,
+  left_arrow,
 ]
 
-// These end with Enter, Tab, Home, End, Page Up and Page Down.
 const other_keys: List<Str> = [
-  "q", "r", "b", "c", "f", "x", "Y", "\r", "\t", "\x1b[H", "\x1b[F", "\x1b[5~", "\x1b[6~",
+  "q",
+  "r",
+  "b",
+  "c",
+  "f",
+  "x",
+  "Y",
+  "\r",
+  "\t",
+  home_key,
+  end_key,
+  page_up,
+  page_down,
 ]
 
 test "whatever is pressed while q or r asks, the player comes back to just what they left" {
-  (asker, asked) = each(("q", question), ("r", retry_question))
-  var screen = live_screen()
+  (asker, asked) = each(("q", leave_question), ("r", retry_question))
+  var screen = untied_on_air()
 
   // The puppy could trot any way, grab or bark, and there are enough subtitles to scroll.
-  while screen.app.show.lines.size < 8 { screen.app.show.apply(:tick) }
+  screen.fill_subtitles()
   player.trot_to(edit screen.app.show, wings)
   player.carry(edit screen.app.show, :honey, to: wings)
   expect screen.press().contains("Space grabs the honey.")
 
-  text = screen.press(each("", "f", "c", "fc", "\x1b[5~"))
+  text = screen.press(each("", "f", "c", "fc", page_up))
   app = copy screen.app
   for answer in carry_on_keys {
     asking = screen.press(asker)
@@ -444,14 +429,14 @@ test "whatever is pressed while q or r asks, the player comes back to just what 
 }
 
 test "keys that arrive together with q or r are its answers, and not moves" {
-  var screen = live_screen()
+  var screen = untied_on_air()
   app = copy screen.app
-  expect not screen.press("qbfcw").contains(question) and is_unchanged(screen.app, app)
+  expect not screen.press("qbfcw").contains(leave_question) and is_unchanged(screen.app, app)
   expect not screen.press("rbfcqw").contains(retry_question) and is_unchanged(screen.app, app)
 }
 
 test "r on the closing screen opens the same titles at once, after a win or a loss" {
-  var screen = Screen()
+  var screen = untied_titles()
   (titles, start) = (screen.press(), screen.press(" "))
   is_won = each(true, false)
   _ = screen.press("f")
@@ -468,12 +453,8 @@ test "r on the closing screen opens the same titles at once, after a win or a lo
   expect screen.press("r") == titles and screen.press(" ") == start
 }
 
-fn titles_of(episode: Int) -> Screen {
-  Screen { app: App(episode, rehearsal.own_puzzle(episode)), session: ui.Session.new((80, 24)) }
-}
-
 test "the hints in the studio and the craft book name every key, in 80 columns" {
-  var screen = live_screen()
+  var screen = untied_on_air()
   others = "c book (pause)  f fast  r retry  q quit"
   expect screen.press().contains("arrows trot  space grab/drop  b bark  {others}")
   expect screen.press("b").contains("arrows trot  space grab/drop  (pant)  {others}")
@@ -481,7 +462,7 @@ test "the hints in the studio and the craft book name every key, in 80 columns" 
 }
 
 test "after r and y, nothing is left of fast forward, a bark or being caught" {
-  var screen = titles_of(10)
+  var screen = episode_titles(10)
   wool = Spot { x: 8, y: 1 }
   _ = screen.press(" f")
   player.trot_to(edit screen.app.show, wool)
@@ -506,7 +487,7 @@ test "after r and y, nothing is left of fast forward, a bark or being caught" {
 }
 
 test "r pauses the show and asks, and carrying on keeps fast forward and the craft book" {
-  var screen = titles_of(1)
+  var screen = episode_titles(1)
   _ = screen.press(" f")
   screen.wait(16)
   (text, asking) = (screen.press(), screen.press("r"))
@@ -519,19 +500,19 @@ test "r pauses the show and asks, and carrying on keeps fast forward and the cra
 
   book = screen.press("c")
   expect book.contains("THE CRAFT BOOK") and screen.press("r").contains(retry_question)
-  expect screen.press("\x1b") == book and not screen.session.has_quit()
+  expect screen.press(escape) == book and not screen.session.has_quit()
 }
 
 test "y answers the question that was asked first" {
   (keys, does_quit) = each(("qry", true), ("rqy", false))
-  var screen = live_screen()
+  var screen = untied_on_air()
   _ = screen.press(keys)
   expect screen.session.has_quit() == does_quit
   expect screen.app.scene == if does_quit { Scene.studio } else { Scene.titles }
 }
 
 test "r does nothing on the titles or in a terminal that's too small, and its question waits" {
-  var screen = titles_of(1)
+  var screen = episode_titles(1)
   titles = screen.press()
   expect screen.press("r") == titles and not screen.press(" ").contains(retry_question)
   screen.wait(16)
@@ -550,7 +531,7 @@ test "r does nothing on the titles or in a terminal that's too small, and its qu
 // A key, and then a wait that needn't be a whole number of beats.
 data Move { key: u8, wait_ms: u8 }
 
-const playing_keys: List<Str> = ["w", "a", "s", "d", " ", "b", "c", "f", "\x1b[5~"]
+const playing_keys: List<Str> = ["w", "a", "s", "d", " ", "b", "c", "f", page_up]
 
 // Returns the screen after each move.
 fn Screen.play(edit self, moves: [Move]) -> List<Text> {
@@ -570,8 +551,8 @@ test "whatever came before a retry, the same keys at the same moments give the s
   moves: List<Move>,
   are_keys_together: Bool,
 ) {
-  var first = live_screen(), retried = live_screen()
-  while retried.app.show.lines.size < 8 { retried.app.show.apply(:tick) }
+  var first = untied_on_air(), retried = untied_on_air()
+  retried.fill_subtitles()
   _ = retried.play(abandoned)
   for keys in if are_keys_together { ["ry "][..] } else { ["r", "y", " "][..] } {
     _ = retried.press(keys)
@@ -580,12 +561,9 @@ test "whatever came before a retry, the same keys at the same moments give the s
   expect retried.session.next_timeout() == first.session.next_timeout()
   expect retried.play(moves) == first.play(moves) and is_unchanged(retried.app, first.app)
 
-  while first.app.show.lines.size < 8 {
-    first.app.show.apply(:tick)
-    retried.app.show.apply(:tick)
-  }
-
-  expect retried.press() == first.press()
+  first.fill_subtitles()
+  retried.fill_subtitles()
+  expect retried.press() == first.press() and is_unchanged(retried.app, first.app)
 }
 
 // Hides this loot by keys alone, at four steps a second, and returns the closing screen.
@@ -610,7 +588,7 @@ fn Screen.play_to_the_end(edit self, loot: [Prop]) -> Text {
 }
 
 test "a win is just the same after a loss and many retries, and has as many stars" {
-  var first = titles_of(10), retried = titles_of(10)
+  var first = episode_titles(10), retried = episode_titles(10)
   loot = first.app.show.puzzle.solutions[0]
   closing = first.play_to_the_end(loot)
   expect closing.contains("YOU WIN!")
@@ -633,16 +611,8 @@ test "the titles name the first ties with which the simulated puppy wins at par"
     (10, "Par is 2. Tied down: glue, roll."),
   )
 
-  var screen = titles_of(episode)
+  var screen = episode_titles(episode)
   expect screen.press().contains(puzzle)
-}
-
-// Starts episode 1, and trots to this spot at top speed.
-fn standing_at(spot: Spot) -> Screen {
-  var screen = titles_of(1)
-  _ = screen.press(" ")
-  player.trot_to(edit screen.app.show, spot)
-  screen
 }
 
 test "a grab cancels a step that's waiting, but not one that's asked for afterwards" {
@@ -651,7 +621,8 @@ test "a grab cancels a step that's waiting, but not one that's asked for afterwa
     ("a a", 17, none, "took 1, par 7, seen"),
   )
 
-  var screen = standing_at(Spot { x: 19, y: 4 })
+  var screen = episode_on_air(1)
+  player.trot_to(edit screen.app.show, Spot { x: 19, y: 4 })
   expect screen.press(keys).contains("ON AIR 0:03")
   screen.wait(each(1, 8))
   expect screen.app.show.puppy.spot == Spot { x: column, y: 4 }
@@ -659,7 +630,8 @@ test "a grab cancels a step that's waiting, but not one that's asked for afterwa
 }
 
 test "a drop, or a space that gets nothing, leaves a waiting step to be taken" {
-  var screen = standing_at(Spot { x: 3, y: 11 })
+  var screen = episode_on_air(1)
+  player.trot_to(edit screen.app.show, Spot { x: 3, y: 11 })
   _ = screen.press("dd ")
   screen.wait(8)
   expect screen.app.show.puppy.spot == Spot { x: 5, y: 11 }
@@ -683,7 +655,8 @@ fn Screen.sneak_to(edit self, spot: Spot) -> Text {
 }
 
 fn with_the_cushion_dropped_at(spot: Spot) -> Screen {
-  var screen = standing_at(Spot { x: 23, y: 1 })
+  var screen = episode_on_air(1)
+  player.trot_to(edit screen.app.show, Spot { x: 23, y: 1 })
   player.carry(edit screen.app.show, :cushion, to: spot)
   expect screen.app.show.stock.spot_of(:cushion) == spot and screen.app.show.took() == 1
   screen
@@ -708,12 +681,6 @@ test "a prop that was taken comes first among those beside the puppy, but after 
   expect screen.press(" ").contains("You have the baguette!") and screen.press().contains("took 2,")
 }
 
-// The pointer is over the subtitles.
-const wheel_up = "\x1b[<64;10;20M"
-const wheel_down = "\x1b[<65;10;20M"
-const page_up = "\x1b[5~"
-const page_down = "\x1b[6~"
-
 // They lie between the advice and the key hints.
 fn subtitles_in(text: Str) -> Text {
   rows = text.lines()
@@ -721,8 +688,7 @@ fn subtitles_in(text: Str) -> Text {
 }
 
 test "the subtitles stay scrolled until her next line, and then follow her again" {
-  var screen = titles_of(1)
-  _ = screen.press(" ")
+  var screen = episode_on_air(1)
   while screen.app.show.time < 40s { screen.wait(1) }
   scrolled = subtitles_in(screen.press(each(wheel_up, page_up)))
   expect scrolled.contains("Hello!") and not scrolled.contains("👩")
@@ -748,8 +714,8 @@ test "however the subtitles are scrolled, each new line shows as if they never h
   steps: [(u8, u8); 8],
 ) {
   keys = scroll_keys + ["b", "w", " ", "qn"]
-  var reader = live_screen()
-  while reader.app.show.lines.size < 8 { reader.app.show.apply(:tick) }
+  var reader = untied_on_air()
+  reader.fill_subtitles()
   var shown = subtitles_in(reader.press())
   for (choice, beats) in steps {
     key = keys[choice % keys.size]
@@ -760,7 +726,7 @@ test "however the subtitles are scrolled, each new line shows as if they never h
 
       before = replace(edit shown, subtitles_in(reader.press()))
       if reader.app.show.lines.size > said {
-        var unscrolled = Screen { app: copy reader.app, session: ui.Session.new((80, 24)) }
+        var unscrolled = Screen(copy reader.app)
         _ = unscrolled.press()  // A scrollbar's length only settles in its second frame.
         expect shown == subtitles_in(unscrolled.press()) and shown.contains("👩")
       } else if at > 0 or not scroll_keys.has(key) {
@@ -773,8 +739,8 @@ test "however the subtitles are scrolled, each new line shows as if they never h
 test "if a scroll and a new line arrive together, the later one decides what's shown" {
   scroll = each(wheel_up, page_up)
   (keys, is_at_end) = each(("{scroll}b", true), ("b{scroll}", false))
-  var screen = live_screen()
-  while screen.app.show.lines.size < 8 { screen.app.show.apply(:tick) }
+  var screen = untied_on_air()
+  screen.fill_subtitles()
   _ = screen.press()
   expect subtitles_in(screen.press(keys)).contains("👩") == is_at_end
 }
