@@ -119,6 +119,34 @@ test "a dog bed that wasn't wished for gets no stars" {
   ]
 }
 
+// Hides each of these at top speed, barking whenever it can and waiting where it would be seen.
+fn steal_unseen(edit show: Broadcast, loot: [Prop]) {
+  for prop in loot {
+    while not show.is_over() and player.next_move(show, prop) is some(action) {
+      show.apply(:bark)
+      var ahead = copy show
+      ahead.apply(action)
+      ahead.apply(:tick)
+      if ahead.was_seen { show.apply(:tick) } else { show = ahead }
+    }
+  }
+}
+
+test "with nothing boxy or soft, she makes a modern sculpture of what she has picked up" {
+  var show = Broadcast(1, rehearsal.own_puzzle(1))
+
+  // If the puppy set off any sooner, it would meet her on its way back with the cushion.
+  for _ in 0..6 { show.apply(:tick) }
+  steal_unseen(edit show, [:carton, :shoebox, :wool, :cushion])
+  player.watch_to_the_end(edit show)
+
+  lines = report(show)
+  expect lines[0] == "TODAY SHE MADE A MODERN SCULPTURE"
+  expect lines.has("Purely decorative: the newspaper.")
+  expect lines.has("It wins a major prize. You aren't allowed to sniff it.")
+  expect lines.has("Stars: 0 of 3 (took 4, par 7, unseen).")
+}
+
 test "a long list of tied props is wrapped" {
   expect score(player.chosen_show(1, :lighthouse, Prop.all[2..]))[..2] == [
     "Wish: lighthouse. Tied down: baguette, ball, carton, cloth, cushion, glue,",

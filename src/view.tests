@@ -150,6 +150,14 @@ test "however props lie around the puppy, space grabs one that's drawn, as the a
   }
 }
 
+test "with nothing in reach, the advice says whether the puppy is on television" {
+  var screen = episode_on_air(1)
+  expect screen.press().contains("The viewers can't see you.")
+  player.trot_to(edit screen.app.show, Spot { x: 12, y: 12 })
+  text = screen.press()
+  expect text.contains("ON AIR 0:01") and text.contains("You're on television, being a good dog.")
+}
+
 test "the puppy is told when it has been caught, and when the camera is in its way" {
   var screen = untied_on_air()
   player.trot_to(edit screen.app.show, screen.app.show.stock.home_of(:glue))
@@ -293,6 +301,14 @@ test "b barks" {
   expect screen.press("b").contains("WOOF")
   screen.wait(8)
   expect not screen.press("b").contains("WOOF")
+}
+
+test "all of WOOF is shown, even at the edge of the floor" {
+  (x, column) = each((0, 0), (26, 50))
+  var screen = episode_on_air(1)
+  player.trot_to(edit screen.app.show, Spot { x, y: 12 })
+  row = row_of(screen.press("b"), Spot { x, y: 11 })
+  expect row.cut_text("WOOF") is (before, some(_)) and before.char_count() == column
 }
 
 test "no key moves the show's clock" {
@@ -609,9 +625,20 @@ test "the titles name the first ties with which the simulated puppy wins at par"
     (44, "Par is 5. Tied down: cloth, tape."),
     (53, "Par is 5. Tied down: ball, carton."),
     (10, "Par is 2. Tied down: glue, roll."),
+    (745, "Par is 6. Tied down: tape, wool."),
   )
 
   var screen = episode_titles(episode)
+  expect screen.press().contains(puzzle)
+}
+
+test "a chosen wish has ties of its own" {
+  (episode, wish, puzzle) = each(
+    (271, puzzles.Wish.lighthouse, "Par is 2. Tied down: paper, roll."),
+    (35, puzzles.Wish.ship, "Par is 4. Tied down: cushion, glue."),
+  )
+
+  var screen = Screen(App(episode, rehearsal.puzzle_for(episode, wish)))
   expect screen.press().contains(puzzle)
 }
 
