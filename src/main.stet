@@ -6,10 +6,11 @@ import io
 import screen_io { ScreenIo }
 import terminal
 import extra/term_ui as ui
+import ./app { App }
 import ./props { Prop }
 import ./puzzles { Puzzle, Wish }
 import ./rehearsal
-import ./view { App }
+import ./view
 
 // Puppy on the Air: steal props from a live craft show until the presenter grants your wish.
 data Options {

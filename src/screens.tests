@@ -1,11 +1,12 @@
 // Helpers for the tests that play the game through its screen. A Session runs the view with no
 // terminal.
 import extra/term_ui as ui
+import ./app { App }
 import ./broadcast
 import ./player
 import ./rehearsal
 import ./studio { Spot }
-import ./view { App }
+import ./view
 
 // What a terminal sends for each key. For the wheel, the pointer is over the subtitles.
 pub const escape = "\x1b"

@@ -1,5 +1,7 @@
+import ./app { Scene }
 import ./player
 import ./props { Prop }
+import ./rehearsal
 import ./screens {
   Screen, down_arrow, end_key, episode_on_air, episode_titles, escape, home_key, is_unchanged,
   leave_question, left_arrow, line_with, page_down, page_up, retry_question, right_arrow, row_of,
