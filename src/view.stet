@@ -1,9 +1,10 @@
 // What the screen shows, and what each key does.
 import extra/term_ui as ui
-import extra/tui { Key, Style }
+import extra/tui { Style }
 import ./app { App, starts_afresh }
 import ./book
 import ./broadcast { Broadcast }
+import ./controls
 import ./finale
 import ./puzzles { Puzzle }
 import ./stage
@@ -12,13 +13,6 @@ import ./studio { Direction }
 const min_columns = 80
 const min_rows = 24
 const fast_forward = 4
-
-table keys_for(direction: Direction) -> [Key; 3] {
-  :up    => [:up, :char('w'), :char('k')]
-  :down  => [:down, :char('s'), :char('j')]
-  :left  => [:left, :char('a'), :char('h')]
-  :right => [:right, :char('d'), :char('l')]
-}
 
 pub fn draw(edit app: App) {
   // Nothing happens in the show while a question is up, or as it's answered, unless y answers r.
@@ -51,7 +45,7 @@ pub fn draw(edit app: App) {
         "The show is paused until the terminal is at least {min_columns} by {min_rows}. Press q to quit."
       )
 
-      quit_at_once()
+      controls.read_quit_key()
     } else {
       match app.scene {
         _ if app.show.is_over() => closing_credits(edit app)
@@ -61,10 +55,6 @@ pub fn draw(edit app: App) {
       }
     }
   })
-}
-
-fn quit_at_once() {
-  if ui.is_pressed(:char('q')) { ui.quit() }
 }
 
 // q is next to w and a, and r is next to f, so they ask before they throw a show away. While the
@@ -86,7 +76,7 @@ fn ask_before_abandoning(edit app: App) {
 
   ui.dialog("question", "Paused", () => {
     ui.label(question.text, align: :center)
-    trot_keys = Direction.all.flat_map(direction => keys_for(direction))
+    trot_keys = Direction.all.flat_map(direction => controls.keys_for(direction))
     for key in trot_keys + [:char('n'), :escape, :char(' ')] {
       if ui.is_pressed(key) { app.question = none }
     }
@@ -121,8 +111,7 @@ fn premise(puzzle: Puzzle) -> Text {
 }
 
 fn opening_titles(edit app: App) {
-  if ui.is_pressed(:char(' ')) or ui.is_pressed(:enter) { app.scene = :studio }
-  if ui.is_pressed(:char('c')) { app.scene = :book }
+  controls.read_titles_keys(edit app)
 
   puzzle = app.show.puzzle
   banner("EPISODE {app.episode}")
@@ -138,30 +127,21 @@ fn opening_titles(edit app: App) {
   })
 
   key_hints("space go on the air   c craft book   q quit")
-  quit_at_once()
 }
 
 // The show's clock runs only while this is called.
-fn run_show(edit app: App) {
+fn run_clock(edit app: App) {
   claim identical(app.show.puzzle, old app.show.puzzle)
-
-  for direction in Direction.all {
-    for key in keys_for(direction) {
-      if ui.is_pressed(key) { app.show.apply(:trot(direction)) }
-    }
-  }
-
-  if ui.is_pressed(:char(' ')) { app.show.apply(:grab_or_drop) }
-  if ui.is_pressed(:char('b')) { app.show.apply(:bark) }
-  if ui.is_pressed(:char('c')) { app.scene = :book }
-  if ui.is_pressed(:char('f')) { app.is_fast = not app.is_fast }
 
   period = if app.is_fast { broadcast.beat / fast_forward } else { broadcast.beat }
   if ui.every("beat", period) { app.show.apply(:tick) }
 }
 
 fn on_the_air(edit app: App) {
-  if app.question is none { run_show(edit app) }
+  if app.question is none {
+    controls.read_studio_keys(edit app)
+    run_clock(edit app)
+  }
 
   pace = if app.is_fast { ">> FAST" } else { "ON AIR" }
   banner("{pace} {broadcast.timestamp(app.show.time)}", middle: app.show.tally())
@@ -178,7 +158,7 @@ fn on_the_air(edit app: App) {
 }
 
 fn craft_book(edit app: App) {
-  if ui.is_pressed(:char('c')) or ui.is_pressed(:escape) { app.scene = :studio }
+  controls.read_book_keys(edit app)
 
   banner("THE CRAFT BOOK")
   ui.column(height: :fill, padding: (2, 1), () => book.pages(app.show))
@@ -196,12 +176,7 @@ fn closing_credits(edit app: App) {
   })
 
   key_hints("arrows scroll   r retry   n next episode   q quit, and keep the transcript")
-  quit_at_once()
-  if ui.is_pressed(:char('r')) {
-    app.retry()
-  } else if ui.is_pressed(:char('n')) {
-    app.open_next_episode()
-  }
+  controls.read_closing_keys(edit app)
 }
 
 fn banner(title: Str, middle: Str = "") {
