@@ -5,11 +5,7 @@ import ./puzzles { Puzzle }
 import ./rehearsal
 
 pub type Scene = titles | studio | book
-
-pub table Question | text: Str {
-  leave            | "Leave the show? y leaves, n carries on."
-  retry            | "Start again? y restarts, n carries on."
-}
+pub type Question = leave | retry
 
 pub data App {
   episode: Int,

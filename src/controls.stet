@@ -1,4 +1,4 @@
-// What each key does on each screen. In the studio and the craft book, q and r ask first.
+// What each key does on each screen. During a show, q and r are left to questions.stet.
 import extra/term_ui as ui
 import extra/tui { Key }
 import ./app { App }
@@ -41,6 +41,8 @@ pub fn read_book_keys(edit app: App) {
 }
 
 pub fn read_closing_keys(edit app: App) {
+  claim app.reports() == (old app).reports()
+
   read_quit_key()
   if ui.is_pressed(:char('r')) {
     app.retry()

@@ -1,4 +1,4 @@
-// What the screen shows, and what each key does.
+// Lays out each screen, and chooses which one is shown and takes the keys.
 import extra/term_ui as ui
 import extra/tui { Style }
 import ./app { App, starts_afresh }
@@ -7,8 +7,8 @@ import ./broadcast { Broadcast }
 import ./controls
 import ./finale
 import ./puzzles { Puzzle }
+import ./questions
 import ./stage
-import ./studio { Direction }
 
 const min_columns = 80
 const min_rows = 24
@@ -52,39 +52,6 @@ pub fn draw(edit app: App) {
         :titles => opening_titles(edit app)
         :studio => on_the_air(edit app)
         :book => craft_book(edit app)
-      }
-    }
-  })
-}
-
-// q is next to w and a, and r is next to f, so they ask before they throw a show away. While the
-// dialog is open, no key reaches the screen behind it.
-fn ask_before_abandoning(edit app: App) {
-  claim if old app.question == :retry and ui.is_pressed(key: :char('y')) returned true {
-    starts_afresh(app, old app)
-  } else {
-    identical(app, App { ..old app, question: app.question })
-  }
-
-  claim if not (old app.show).is_over() { app.earlier_reports == old app.earlier_reports }
-
-  question = app.question else {
-    if ui.is_pressed(:char('q')) { app.question = :leave }
-    if ui.is_pressed(:char('r')) { app.question = :retry }
-    return
-  }
-
-  ui.dialog("question", "Paused", () => {
-    ui.label(question.text, align: :center)
-    trot_keys = Direction.all.flat_map(direction => controls.keys_for(direction))
-    for key in trot_keys + [:char('n'), :escape, :char(' ')] {
-      if ui.is_pressed(key) { app.question = none }
-    }
-
-    if ui.is_pressed(:char('y')) {
-      match question {
-        :leave => ui.quit()
-        :retry => app.retry()
       }
     }
   })
@@ -154,7 +121,7 @@ fn on_the_air(edit app: App) {
   subtitles(app.show)
   bark_hint = if app.show.puppy.can_bark() { "b bark" } else { "(pant)" }
   key_hints("arrows trot  space grab/drop  {bark_hint}  c book (pause)  f fast  r retry  q quit")
-  ask_before_abandoning(edit app)
+  questions.ask_before_abandoning(edit app)
 }
 
 fn craft_book(edit app: App) {
@@ -163,7 +130,7 @@ fn craft_book(edit app: App) {
   banner("THE CRAFT BOOK")
   ui.column(height: :fill, padding: (2, 1), () => book.pages(app.show))
   key_hints("c on with the show   r retry   q quit")
-  ask_before_abandoning(edit app)
+  questions.ask_before_abandoning(edit app)
 }
 
 fn closing_credits(edit app: App) {
