@@ -9,6 +9,7 @@ import ./finale
 import ./puzzles { Puzzle }
 import ./questions
 import ./stage
+import ./subtitles
 
 const min_columns = 80
 const min_rows = 24
@@ -118,7 +119,7 @@ fn on_the_air(edit app: App) {
   })
 
   ui.label("{stage.puppy_icon} {advice(app.show)}", style: Style { color: :yellow })
-  subtitles(app.show)
+  subtitles.draw(app.show)
   bark_hint = if app.show.puppy.can_bark() { "b bark" } else { "(pant)" }
   key_hints("arrows trot  space grab/drop  {bark_hint}  c book (pause)  f fast  r retry  q quit")
   questions.ask_before_abandoning(edit app)
@@ -182,20 +183,5 @@ fn advice(show: Broadcast) -> Text {
     "You're on television, being a good dog."
   } else {
     "The viewers can't see you."
-  }
-}
-
-fn subtitles(show: Broadcast) {
-  ui.scroll_list("subtitles", show.lines.size, follows_end: true, takes_focus: false, at => {
-    remark = show.lines[at].remark
-    is_latest = at == show.lines.size - 1
-    ui.row(() => {
-      ui.label(if is_latest { stage.presenter_icon } else { "" }, width: :fixed(3))
-      ui.text(remark.text, style: Style { bold: is_latest, dim: not is_latest }, width: :fill)
-    })
-  })
-
-  if ui.has_changed("lines said", "{show.lines.size}") {
-    ui.scroll_to("subtitles", show.lines.size)
   }
 }
