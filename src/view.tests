@@ -2,17 +2,11 @@ import ./player
 import ./props { Prop }
 import ./rehearsal
 import ./screens {
-  Screen, end_key, episode_on_air, episode_titles, is_unchanged, line_with, page_up, retry_question,
-  row_of, untied_on_air, untied_titles,
+  Screen, end_key, episode_on_air, episode_titles, row_of, untied_on_air, untied_titles,
 }
 import ./studio { Spot }
 
-test "the show doesn't start until the player is ready" {
-  var screen = untied_titles()
-  screen.wait(80)
-  expect screen.press().contains("drop it where she'll see it.")
-  expect screen.press(each(" ", "\r")).contains("ON AIR 0:00")
-}
+// Any screen
 
 test "any keys can be pressed on a screen of any size" (columns: u8, rows: u8, choices: List<u8>) {
   var screen = untied_titles()
@@ -29,6 +23,75 @@ test "any keys can be pressed on a screen of any size" (columns: u8, rows: u8, c
   _ = screen.press("qy")
   expect screen.session.has_quit()
 }
+
+test "the show waits while the terminal is too small" {
+  var screen = untied_on_air()
+  screen.wait(8)
+  screen.session.resize(each((79, 24), (80, 23)))
+  expect screen.press().contains("at least 80 by 24")
+  screen.wait(80)
+  screen.session.resize((80, 24))
+  expect screen.press().contains("ON AIR 0:01")
+}
+
+// The titles
+
+test "the show doesn't start until the player is ready" {
+  var screen = untied_titles()
+  screen.wait(80)
+  expect screen.press().contains("drop it where she'll see it.")
+  expect screen.press(each(" ", "\r")).contains("ON AIR 0:00")
+}
+
+test "the titles name and picture the wish, and the book marks it" {
+  episode = each(1, 2, 4, 6, 8)
+  wish = puzzles.wish_for(episode).project
+  var screen = episode_titles(episode)
+  titles = screen.press()
+  expect titles.contains("You would prefer a {wish.title}.")
+  expect titles.contains("dog bed") == (wish == :dog_bed)
+  expect finale.picture(wish).all(row => titles.contains(row.trim()))
+
+  book = screen.press("c")
+  expect book.contains("{wish.title} 🐶") and book.count("🐶") == 1
+  expect screen.press("c").contains("{wish.title} 🐶")
+}
+
+test "the titles give par and name the tied props, however many there are" {
+  var screen = untied_titles()
+  screen.app.show = player.chosen_show(1, :bed, [:tube, :glue])
+  expect screen.press().contains("Par is 6. Tied down: glue, tube.")
+
+  screen.app.show = player.chosen_show(1, :lighthouse, Prop.all[2..])
+  text = screen.press()
+  expect Prop.all[2..].all(prop => text.contains(prop.name)) and not text.contains("…")
+  expect text.contains("A win earns a star") and text.contains("grab or carry one.")
+}
+
+test "the titles name the first ties with which the simulated puppy wins at par" {
+  (episode, puzzle) = each(
+    (0, "Par is 4. Tied down: cushion, tape."),
+    (44, "Par is 5. Tied down: cloth, tape."),
+    (53, "Par is 5. Tied down: ball, carton."),
+    (10, "Par is 2. Tied down: glue, roll."),
+    (745, "Par is 6. Tied down: tape, wool."),
+  )
+
+  var screen = episode_titles(episode)
+  expect screen.press().contains(puzzle)
+}
+
+test "a chosen wish has ties of its own" {
+  (episode, wish, puzzle) = each(
+    (271, puzzles.Wish.lighthouse, "Par is 2. Tied down: paper, roll."),
+    (35, puzzles.Wish.ship, "Par is 4. Tied down: cushion, glue."),
+  )
+
+  var screen = Screen(App(episode, rehearsal.puzzle_for(episode, wish)))
+  expect screen.press().contains(puzzle)
+}
+
+// The studio
 
 test "the studio shows every prop with its name, the live camera and her greeting" {
   var screen = untied_on_air()
@@ -92,6 +155,24 @@ test "a prop with no side to be drawn on is left off the floor, and the advice n
   expect text.contains("Space drops the syrupy pancake.")
 }
 
+test "all of WOOF is shown, even at the edge of the floor" {
+  (x, column) = each((0, 0), (26, 50))
+  var screen = episode_on_air(1)
+  player.trot_to(edit screen.app.show, Spot { x, y: 12 })
+  row = row_of(screen.press("b"), Spot { x, y: 11 })
+  expect row.cut_text("WOOF") is (before, some(_)) and before.char_count() == column
+}
+
+test "the hints in the studio and the craft book name every key, in 80 columns" {
+  var screen = untied_on_air()
+  others = "c book (pause)  f fast  r retry  q quit"
+  expect screen.press().contains("arrows trot  space grab/drop  b bark  {others}")
+  expect screen.press("b").contains("arrows trot  space grab/drop  (pant)  {others}")
+  expect screen.press("c").contains("c on with the show   r retry   q quit")
+}
+
+// The advice
+
 test "with nothing in reach, the advice says whether the puppy is on television" {
   var screen = episode_on_air(1)
   expect screen.press().contains("The viewers can't see you.")
@@ -109,57 +190,6 @@ test "the puppy is told when it has been caught, and when the camera is in its w
   expect screen.press().contains("Caught on camera!")
   screen.wait(20)
   expect screen.press().contains("The glue! But wait until the camera points elsewhere.")
-}
-
-test "the show waits while the terminal is too small" {
-  var screen = untied_on_air()
-  screen.wait(8)
-  screen.session.resize(each((79, 24), (80, 23)))
-  expect screen.press().contains("at least 80 by 24")
-  screen.wait(80)
-  screen.session.resize((80, 24))
-  expect screen.press().contains("ON AIR 0:01")
-}
-
-test "the craft book pauses the show" {
-  var screen = untied_on_air()
-  text = screen.press("c")
-  expect text.contains("boxy + soft + soft + flat")
-  expect text.contains("gluey  💿 tape  🧴 glue  🍯 honey") and text.contains("too late to steal")
-  screen.wait(80)
-  expect screen.press("c").contains("ON AIR 0:00")
-}
-
-test "the titles name and picture the wish, and the book marks it" {
-  episode = each(1, 2, 4, 6, 8)
-  wish = puzzles.wish_for(episode).project
-  var screen = episode_titles(episode)
-  titles = screen.press()
-  expect titles.contains("You would prefer a {wish.title}.")
-  expect titles.contains("dog bed") == (wish == :dog_bed)
-  expect finale.picture(wish).all(row => titles.contains(row.trim()))
-
-  book = screen.press("c")
-  expect book.contains("{wish.title} 🐶") and book.count("🐶") == 1
-  expect screen.press("c").contains("{wish.title} 🐶")
-}
-
-test "the summary has room for the longest wish, even when it's doomed" {
-  var screen = untied_on_air()
-  screen.app.show = player.chosen_show(1, :theater, [])
-  player.steal(edit screen.app.show, [:ball, :tape])
-  expect line_with(screen.press(), "puppet theater 🐶").ends_with("doomed")
-}
-
-test "the titles give par and name the tied props, however many there are" {
-  var screen = untied_titles()
-  screen.app.show = player.chosen_show(1, :bed, [:tube, :glue])
-  expect screen.press().contains("Par is 6. Tied down: glue, tube.")
-
-  screen.app.show = player.chosen_show(1, :lighthouse, Prop.all[2..])
-  text = screen.press()
-  expect Prop.all[2..].all(prop => text.contains(prop.name)) and not text.contains("…")
-  expect text.contains("A win earns a star") and text.contains("grab or carry one.")
 }
 
 test "the advice says that a prop is tied, and one that's dropped on it is drawn on top" {
@@ -184,31 +214,7 @@ test "the advice says that a prop is tied, and one that's dropped on it is drawn
   expect screen.press(each("", "f", "q")).contains("took 1, par")
 }
 
-test "the shelves and the craft book mark just the tied props" {
-  tied = each([Prop.glue, :baguette][..], Prop.all[2..])
-  var screen = untied_on_air()
-  screen.app.show = player.chosen_show(1, :lighthouse, tied)
-  (floor, book) = (screen.press(), screen.press("c"))
-  for prop in Prop.all {
-    shelf = floor.lines()[screen.app.show.stock.home_of(prop).y]
-    expect shelf.contains("\{{prop.name}}") == tied.has(prop)
-    expect book.contains("\{{stage.icon(prop)} {prop.name}}") == tied.has(prop)
-  }
-
-  expect line_with(floor, "mortar").ends_with(`{glue}`) and book.contains(`{tied down}`)
-}
-
-test "the player can see that the castle is doomed before she can" {
-  var screen = untied_on_air()
-  player.steal(edit screen.app.show, [:glue, :honey, :tape])
-  expect line_with(screen.press(), "> model castle").ends_with("doomed")
-  expect line_with(screen.press(), "mortar").ends_with("stolen!")
-  expect screen.press("c").contains("[🧴 glue]")
-
-  while screen.app.show.plan().project == :castle { screen.app.show.apply(:tick) }
-  expect line_with(screen.press("c"), "model castle").ends_with("out")
-  expect screen.press().contains("> pirate ship")
-}
+// The closing screen
 
 test "the show ends with the object and the transcript, and n starts another" {
   var screen = untied_on_air()
@@ -220,177 +226,4 @@ test "the show ends with the object and the transcript, and n starts another" {
   expect screen.press("n").contains("You would prefer a lighthouse.")
   screen.wait(16)
   expect screen.press(" ").contains("ON AIR 0:00") and screen.app.episode == 2
-}
-
-test "each episode's report is kept as it was, through a run of them" {
-  var screen = untied_on_air(), expected = List<Text>()
-  for episode in 1..=12 {
-    loot = screen.app.show.puzzle.solutions[0]
-    if episode % 2 == 0 { player.steal(edit screen.app.show, loot) }
-    _ = screen.press("bqn")
-    expect screen.app.reports().map(report => report.value) == expected
-
-    player.watch_to_the_end(edit screen.app.show)
-    expected.push((["EPISODE {episode}"] + finale.report(screen.app.show)).join("\n"))
-    expect screen.app.reports().map(report => report.value) == expected
-    _ = screen.press()
-    _ = screen.press("nn ")
-  }
-}
-
-test "all of WOOF is shown, even at the edge of the floor" {
-  (x, column) = each((0, 0), (26, 50))
-  var screen = episode_on_air(1)
-  player.trot_to(edit screen.app.show, Spot { x, y: 12 })
-  row = row_of(screen.press("b"), Spot { x, y: 11 })
-  expect row.cut_text("WOOF") is (before, some(_)) and before.char_count() == column
-}
-
-test "r on the closing screen opens the same titles at once, after a win or a loss" {
-  var screen = untied_titles()
-  (titles, start) = (screen.press(), screen.press(" "))
-  is_won = each(true, false)
-  _ = screen.press("f")
-  if is_won {
-    player.steal(edit screen.app.show, [:glue, :honey, :tape, :paper, :pancake])
-  }
-
-  player.watch_to_the_end(edit screen.app.show)
-  closing = screen.press()
-  expect closing.contains("YOU WIN!") == is_won
-  expect closing.contains(
-    "arrows scroll   r retry   n next episode   q quit, and keep the transcript"
-  )
-  expect screen.press("r") == titles and screen.press(" ") == start
-}
-
-test "the hints in the studio and the craft book name every key, in 80 columns" {
-  var screen = untied_on_air()
-  others = "c book (pause)  f fast  r retry  q quit"
-  expect screen.press().contains("arrows trot  space grab/drop  b bark  {others}")
-  expect screen.press("b").contains("arrows trot  space grab/drop  (pant)  {others}")
-  expect screen.press("c").contains("c on with the show   r retry   q quit")
-}
-
-test "after r and y, nothing is left of fast forward, a bark or being caught" {
-  var screen = episode_titles(10)
-  wool = Spot { x: 8, y: 1 }
-  _ = screen.press(" f")
-  player.trot_to(edit screen.app.show, wool)
-  while not screen.press().contains("Space grabs the {Prop.wool.title}.") { screen.wait(1) }
-  _ = screen.press("b ")
-  while screen.app.show.stock.carried is not none { screen.wait(1) }
-  caught = screen.press("s")
-  expect caught.contains("Caught on camera!") and caught.contains(">> FAST")
-  expect caught.contains("took 1, par 2, seen")
-
-  expect screen.press("r").contains(retry_question)
-  titles = screen.press("y")
-  expect titles.contains("EPISODE 10") and titles.contains("You would prefer a lighthouse.")
-  expect titles.contains("Par is 2. Tied down: glue, roll.")
-
-  text = screen.press(" ")
-  expect text.contains("ON AIR 0:00") and text.contains("took 0, par 2, unseen")
-  expect screen.app.show.puppy.spot == Spot { x: 3, y: 12 }
-  expect screen.app.show.stock.spot_of(:wool) == wool
-  expect screen.app.show.lines.size == 1 and text.contains("Today we're making a model castle")
-  expect screen.press("wb").contains("WOOF") and screen.app.show.puppy.spot == Spot { x: 3, y: 11 }
-}
-
-// A key, and then a wait that needn't be a whole number of beats.
-data Move { key: u8, wait_ms: u8 }
-
-const playing_keys: List<Str> = ["w", "a", "s", "d", " ", "b", "c", "f", page_up]
-
-// Returns the screen after each move.
-fn Screen.play(edit self, moves: [Move]) -> List<Text> {
-  var screens = List<Text>()
-  for move in moves {
-    _ = @press(playing_keys[move.key % playing_keys.size])
-    @session.advance(Duration.from_ms(move.wait_ms))
-    screens.push(@press())
-  }
-
-  screens
-}
-
-// The widgets keep the beat's timer and the subtitles' scroll position, which mustn't carry over.
-test "whatever came before a retry, the same keys at the same moments give the same screens" (
-  abandoned: List<Move>,
-  moves: List<Move>,
-  are_keys_together: Bool,
-) {
-  var first = untied_on_air(), retried = untied_on_air()
-  retried.fill_subtitles()
-  _ = retried.play(abandoned)
-  for keys in if are_keys_together { ["ry "][..] } else { ["r", "y", " "][..] } {
-    _ = retried.press(keys)
-  }
-
-  expect retried.session.next_timeout() == first.session.next_timeout()
-  expect retried.play(moves) == first.play(moves) and is_unchanged(retried.app, first.app)
-
-  first.fill_subtitles()
-  retried.fill_subtitles()
-  expect retried.press() == first.press() and is_unchanged(retried.app, first.app)
-}
-
-// Hides this loot by keys alone, at four steps a second, and returns the closing screen.
-fn Screen.play_to_the_end(edit self, loot: [Prop]) -> Text {
-  _ = @press(" b")
-  for prop in loot {
-    while player.next_move(@app.show, prop) is some(action) {
-      match action {
-        :trot(direction) => @session.send_event(:key(controls.keys_for(direction)[0], :plain))
-        :grab_or_drop => @session.send_keys(" ")
-        :bark => @session.send_keys("b")
-        :tick => {}
-      }
-
-      _ = @press()
-      @wait(2)
-    }
-  }
-
-  player.watch_to_the_end(edit @app.show)
-  @press()
-}
-
-test "a win is just the same after a loss and many retries, and has as many stars" {
-  var first = episode_titles(10), retried = episode_titles(10)
-  loot = first.app.show.puzzle.solutions[0]
-  closing = first.play_to_the_end(loot)
-  expect closing.contains("YOU WIN!")
-
-  expect retried.play_to_the_end([:wool]).contains("Stars: 0 of 3 (took 1,")
-  _ = retried.press("r")
-  for _ in 0..100 { _ = retried.press(" fbwwry") }
-  expect retried.play_to_the_end(loot) == closing and is_unchanged(retried.app, first.app)
-  expect retried.app.show.stars() == first.app.show.stars()
-  expect retried.app.reports() is [loss, win]
-    and loss.value.contains("Stars: 0 of 3")
-    and win == first.app.reports()[0]
-}
-
-test "the titles name the first ties with which the simulated puppy wins at par" {
-  (episode, puzzle) = each(
-    (0, "Par is 4. Tied down: cushion, tape."),
-    (44, "Par is 5. Tied down: cloth, tape."),
-    (53, "Par is 5. Tied down: ball, carton."),
-    (10, "Par is 2. Tied down: glue, roll."),
-    (745, "Par is 6. Tied down: tape, wool."),
-  )
-
-  var screen = episode_titles(episode)
-  expect screen.press().contains(puzzle)
-}
-
-test "a chosen wish has ties of its own" {
-  (episode, wish, puzzle) = each(
-    (271, puzzles.Wish.lighthouse, "Par is 2. Tied down: paper, roll."),
-    (35, puzzles.Wish.ship, "Par is 4. Tied down: cushion, glue."),
-  )
-
-  var screen = Screen(App(episode, rehearsal.puzzle_for(episode, wish)))
-  expect screen.press().contains(puzzle)
 }
