@@ -139,14 +139,20 @@ fn Broadcast.is_safe_to_grab(self, prop: Prop) -> Bool {
   @stock.spot_of(prop) is some(spot) and not @is_in_shot(spot) and not @is_in_shot(@puppy.spot)
 }
 
-// Returns them in the order that space prefers: what's underfoot and then what's a step away, and
-// within each of those, what the puppy has already taken first.
-pub fn Broadcast.untied_within_reach(self) -> List<Prop> {
-  untied = @stock.within_reach(@puppy.spot).filter(prop => not @puzzle.is_tied(prop))
-  untied.sorted_by(prop => (@stock.spot_of(prop) != @puppy.spot, not @taken.has(prop)))
+// Sorts props into the order in which space tries them, which is also how the stage stacks a heap.
+// Tied ones come last. Otherwise what's underfoot comes first, and then what has already been
+// taken.
+pub fn Broadcast.in_grab_order(self, choices: [Prop]) -> List<Prop> {
+  choices.sorted_by(prop => {
+    (@puzzle.is_tied(prop), @stock.spot_of(prop) != @puppy.spot, not @taken.has(prop))
+  })
 }
 
-// Returns the prop that a grab would get, which is the first of those that's safe to take.
+pub fn Broadcast.within_reach_in_grab_order(self) -> List<Prop> {
+  @in_grab_order(@stock.within_reach(@puppy.spot))
+}
+
+// Returns the prop that a grab would get.
 pub fn Broadcast.prop_to_grab(self) -> Prop? {
   claim if result is some(prop) {
     rules.is_there_for_the_taking(prop, self)
@@ -160,7 +166,8 @@ pub fn Broadcast.prop_to_grab(self) -> Prop? {
     }
   }
 
-  @untied_within_reach().first_where(prop => @is_safe_to_grab(prop))
+  @within_reach_in_grab_order()
+    .first_where(prop => not @puzzle.is_tied(prop) and @is_safe_to_grab(prop))
 }
 
 pub fn Broadcast.apply(edit self, action: Action) {

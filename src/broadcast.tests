@@ -107,9 +107,9 @@ test "a prop that's underfoot comes before one that's a step away" {
   place(edit show.stock, :glue, left)
   place(edit show.stock, :tape, right)
   player.trot_to(edit show, left)
-  expect show.untied_within_reach() == [:glue, :tape]
+  expect show.within_reach_in_grab_order() == [:glue, :tape]
   player.trot_to(edit show, right)
-  expect show.untied_within_reach() == [:tape, :glue]
+  expect show.within_reach_in_grab_order() == [:tape, :glue]
 }
 
 test "of two props beside it, the puppy gets the one that's off camera" {

@@ -56,8 +56,7 @@ pub fn draw(edit frame: Frame, show: Broadcast) {
   for camera in Camera.all { draw_camera(edit frame, show, camera) }
 
   // The prop that a grab would take from a heap is drawn on top.
-  from_the_top = Prop.all.sorted_by(prop => (show.puzzle.is_tied(prop), not show.taken.has(prop)))
-  for prop in reverse from_the_top {
+  for prop in reverse show.in_grab_order(Prop.all) {
     draw_label(edit frame, show, prop)
     if show.stock.spot_of(prop) is some(spot) { draw_icon(edit frame, show, spot, icon(prop)) }
   }

@@ -175,11 +175,12 @@ fn advice(show: Broadcast) -> Text {
 
   if show.prop_to_grab() is some(prop) { return "Space grabs the {prop.title}." }
 
-  if show.untied_within_reach().first() is some(prop) {
-    "The {prop.title}! But wait until the camera points elsewhere."
-  } else if show.stock.within_reach(here).first() is some(prop) {
-    "The {prop.title} is tied down."
-  } else if show.is_in_shot(here) {
+  if show.within_reach_in_grab_order().first() is some(prop) {
+    if show.puzzle.is_tied(prop) { return "The {prop.title} is tied down." }
+    return "The {prop.title}! But wait until the camera points elsewhere."
+  }
+
+  if show.is_in_shot(here) {
     "You're on television, being a good dog."
   } else {
     "The viewers can't see you."
