@@ -14,7 +14,7 @@ pub fn chosen_show(seed: Int, wish: Wish, tied: [Prop]) -> Broadcast {
 
 // Returns the next move in hiding a prop, or none once it's in a den or the presenter has it.
 pub fn next_move(show: Broadcast, prop: Prop) -> Action? {
-  rehearsal.next_move(show, prop, rehearsal.nearest_den(show.puppy.spot))
+  rehearsal.next_move(show, prop, show.puppy.spot.nearest_den())
 }
 
 // This is half of the puppy's top speed, which is about what a person manages.

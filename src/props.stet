@@ -26,6 +26,9 @@ pub const count = 14
 
 expect Prop.all.size == count
 
+// The table's order decides which prop space grabs when nothing else does.
+pub fn Prop.is_listed_before(self, other: Prop) -> Bool { Int(self) < Int(other) }
+
 // What a part of a model wants a prop for.
 pub type Quality = shape | stickiness
 

@@ -1,4 +1,4 @@
-// Chooses an episode's tied props, by having an understudy play it first.
+// Chooses an episode's tied props, by having a simulated puppy play it first.
 //
 // A par isn't enough to make an episode winnable. Some shelves are in two cameras' shots, and the
 // director may cut between those two until she has picked up a prop that the puppy needed.
@@ -19,7 +19,7 @@ pub fn puzzle_for(episode: Int, wish: Wish) -> Puzzle {
   var rng = random.stream(episode, 1), candidates = puzzles.with_two_ties(wish)
   rng.shuffle(edit candidates)
 
-  // If the understudy loses whatever is tied, no pair is known to be better than the first.
+  // If the simulated puppy loses whatever is tied, no pair is known to be better than the first.
   candidates.first_where(puzzle => can_win_at_par(episode, puzzle)) else candidates[0]
 }
 
@@ -37,9 +37,9 @@ fn wins_at_par_by_hiding(loot: [Prop], edit show: Broadcast) -> Bool {
 
   for prop in loot {
     while not show.is_over()
-        and next_move(show, prop, nearest_den(show.puppy.spot)) is some(action) {
+        and next_move(show, prop, show.puppy.spot.nearest_den()) is some(action) {
       if show.puppy.can_bark() { show.apply(:bark) }
-      if action == :grab_or_drop and is_muddled(prop, loot, show) { return false }
+      if action == :grab_or_drop and needs_preference_for_taken(prop, loot, show) { return false }
       show.apply(action)
       for _ in 0..beats_per_move { show.apply(:tick) }
     }
@@ -51,17 +51,16 @@ fn wins_at_par_by_hiding(loot: [Prop], edit show: Broadcast) -> Bool {
   show.is_won() and show.took() == show.puzzle.par
 }
 
-// This prop has been dropped on one that isn't loot, and only comes first there because space
-// prefers what has been taken. The understudy doesn't count on that (see NOTES.md).
-fn is_muddled(prop: Prop, loot: [Prop], show: Broadcast) -> Bool {
-  heap = show.stock.spot_of(prop) else return false
-  Prop.all[..Int(prop)].any(other => {
-    show.stock.spot_of(other) == heap and not show.puzzle.is_tied(other) and not loot.has(other)
+// The simulated puppy never counts on space preferring a prop that it has already taken. It would
+// need that where the heap has an unwanted prop that space would otherwise grab first. A player may
+// count on it, but this rule stays so that each episode keeps its puzzle: without it, some, such as
+// episodes 0, 44 and 53, would get other ties.
+fn needs_preference_for_taken(wanted: Prop, loot: [Prop], show: Broadcast) -> Bool {
+  heap = show.stock.spot_of(wanted) else return false
+  Prop.all.any(other => {
+    could_be_grabbed = show.stock.spot_of(other) == heap and not show.puzzle.is_tied(other)
+    could_be_grabbed and not loot.has(other) and other.is_listed_before(wanted)
   })
-}
-
-pub fn nearest_den(spot: Spot) -> Spot {
-  Spot { x: if spot.x < 13 { 3 } else { 23 }, y: 12 }
 }
 
 // Returns the next move in carrying a prop to `goal`, or none once it's there, in a den or hers.

@@ -51,9 +51,11 @@ pub fn Spot.tile(self) -> Tile {
 // Nobody but the puppy can see into a den.
 pub fn Spot.is_hidden(self) -> Bool { @tile() == :den }
 
+fn Spot.is_on_the_left(self) -> Bool { @x < width / 2 }
+
 // There's one den on each side of the studio.
 pub fn Spot.is_in_den_with(self, other: Spot) -> Bool {
-  @is_hidden() and other.is_hidden() and (@x < width / 2) == (other.x < width / 2)
+  @is_hidden() and other.is_hidden() and @is_on_the_left() == other.is_on_the_left()
 }
 
 // Counts a diagonal as one step.
@@ -93,6 +95,15 @@ pub const spots: List<Spot> =
 
 pub const prop_places: List<Spot> = spots.filter(spot => spot.tile() == :prop_place)
 pub const table_top: List<Spot> = spots.filter(spot => spot.tile() == :craft_table)
+
+const dens_from_the_table: List<Spot> =
+  spots.filter(spot => spot.is_hidden()).sorted_by(spot => (spot.distance(workplace), spot.y))
+
+// Returns the corner, toward the table, of the den that's on this side of the studio.
+pub fn Spot.nearest_den(self) -> Spot {
+  dens_from_the_table.first_where(den => den.is_on_the_left() == @is_on_the_left())
+    else panic("each side has a den")
+}
 
 // Returns the first step of a shortest walk to `goal`, or none if there's no walk to take.
 pub fn Spot.way_to(self, goal: Spot, walker: Walker = :puppy) -> (Direction, Spot)? {

@@ -37,6 +37,12 @@ test "only the puppy can get into a den" {
   expect workplace.way_to(den, :presenter) is none
 }
 
+test "the nearest den is the inner corner of the one on that side" {
+  for spot in spots {
+    expect spot.nearest_den() == Spot { x: if spot.x < 13 { 3 } else { 23 }, y: 12 }
+  }
+}
+
 test "a walk takes the short way around the table" {
   expect walk(Spot { x: 11, y: 5 }, Spot { x: 11, y: 8 }).size == 8
 }
