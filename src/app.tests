@@ -5,7 +5,7 @@ import ./props { Prop }
 import ./screens {
   Screen, episode_titles, is_unchanged, page_up, retry_question, untied_on_air, untied_titles,
 }
-import ./studio
+import ./studio { Spot }
 
 // A key, and then a wait that needn't be a whole number of beats.
 data Move { key: u8, wait_ms: u8 }
@@ -65,7 +65,7 @@ test "r on the closing screen opens the same titles at once, after a win or a lo
 
 test "after r and y, nothing is left of fast forward, a bark or being caught" {
   var screen = episode_titles(10)
-  wool = studio.Spot { x: 8, y: 1 }
+  wool = Spot { x: 8, y: 1 }
   _ = screen.press(" f")
   player.trot_to(edit screen.app.show, wool)
   while not screen.press().contains("Space grabs the {Prop.wool.title}.") { screen.wait(1) }
@@ -82,11 +82,10 @@ test "after r and y, nothing is left of fast forward, a bark or being caught" {
 
   text = screen.press(" ")
   expect text.contains("ON AIR 0:00") and text.contains("took 0, par 2, unseen")
-  expect screen.app.show.puppy.spot == studio.Spot { x: 3, y: 12 }
+  expect screen.app.show.puppy.spot == Spot { x: 3, y: 12 }
   expect screen.app.show.stock.spot_of(:wool) == wool
   expect screen.app.show.lines.size == 1 and text.contains("Today we're making a model castle")
-  expect screen.press("wb").contains("WOOF")
-    and screen.app.show.puppy.spot == studio.Spot { x: 3, y: 11 }
+  expect screen.press("wb").contains("WOOF") and screen.app.show.puppy.spot == Spot { x: 3, y: 11 }
 }
 
 // The widgets keep the beat's timer and the subtitles' scroll position, which mustn't carry over.

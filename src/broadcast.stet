@@ -140,8 +140,7 @@ fn Broadcast.is_safe_to_grab(self, prop: Prop) -> Bool {
 }
 
 // Sorts props into the order in which space tries them, which is also how the stage stacks a heap.
-// Tied ones come last. Otherwise what's underfoot comes first, and then what has already been
-// taken.
+// Tied ones come last. Of the rest, what's underfoot comes first, and then what has been taken.
 pub fn Broadcast.in_grab_order(self, choices: [Prop]) -> List<Prop> {
   choices.sorted_by(prop => {
     (@puzzle.is_tied(prop), @stock.spot_of(prop) != @puppy.spot, not @taken.has(prop))
