@@ -2,6 +2,7 @@
 // episode.
 import random
 import ./cameras { Director }
+import ./halves
 import ./patter { Remark }
 import ./plans { Plan }
 import ./presenter { Event, Presenter }
@@ -169,110 +170,83 @@ pub fn Broadcast.prop_to_grab(self) -> Prop? {
     .first_where(prop => not @puzzle.is_tied(prop) and @is_safe_to_grab(prop))
 }
 
+// This is the only way that a show changes, so it keeps each of the rules in rules.stet.
 pub fn Broadcast.apply(edit self, action: Action) {
-  // She misses a prop only if it's really gone, and she has looked for it or seen it taken.
-  claim every prop: Prop {
-    if @presenter.mind.misses(prop) and not (old @presenter).mind.misses(prop) {
-      (@stock.is_stolen(prop) and (old @presenter).is_looking_for(prop))
-        or rules.she_sees_it_grabbed(prop, old self, self)
-        or (@stock.carried == prop and @presenter.sees(@puppy.spot))
-    }
-  }
-
-  // While the show is on, the puppy never keeps a prop in the live shot, and she never overlooks a
-  // thief that's in her sight.
-  claim if not @is_over() and @stock.carried is some(prop) {
-    not @is_in_shot(@puppy.spot)
-      and (@presenter.mind.misses(prop) or not @presenter.sees(@puppy.spot))
-  }
-
-  // Nor does she overlook a prop that's lying in her sight, even one that she had given up on.
-  claim every prop: Prop {
-    if not @is_over() and @stock.spot_of(prop) is some(spot) and @presenter.sees(spot) {
-      @presenter.mind.expected_spot(prop) == spot
-    }
-  }
-
-  // She overlooks nothing as a show starts, so that holds to the very end, even as she finishes.
-  claim if rules.she_overlooks_nothing(old self) { rules.she_overlooks_nothing(self) }
-
-  // The viewers never see a prop being snatched.
-  claim if @stock.carried is some(prop) and (old @stock).spot_of(prop) is some(spot) {
-    not @is_in_shot(spot)
-  }
-
-  // No camera goes live without a warning.
-  claim @director.live == (old @director).live or (old @director).next == @director.live
-
-  // The player's moves take no time, and don't hurry the cameras.
-  claim if action != :tick { @time == old @time and identical(@director, old @director) }
-
-  // The finished object and its transcript are final.
-  claim if (old self).is_over() { identical(self, old self) }
-
+  // What she knows
+  claim rules.she_misses_props_fairly(old self, self)
   claim rules.she_finds_props_fairly(old self, action, self)
+  claim rules.she_takes_in_all_that_she_sees(old self, self)
   claim rules.nothing_vanishes_before_her_eyes(old self, self)
   claim rules.her_search_is_thorough(old self, action, self)
+
+  // Trotting and grabbing
+  claim rules.the_puppy_moves_only_as_asked(old self, action, self)
+  claim rules.props_are_taken_fairly(old self, action, self)
+  claim rules.a_theft_off_camera_succeeds(old self, action, self)
+  claim rules.loot_is_kept_until_dropped_or_caught(old self, action, self)
+
+  // The cameras
+  claim rules.no_theft_succeeds_on_camera(old self, self)
+  claim rules.only_a_caught_puppy_has_to_sit(old self, self)
+  claim rules.no_camera_goes_live_without_warning(old self, self)
+
+  // Time
+  claim rules.moves_take_no_time(old self, action, self)
   claim rules.a_bark_stalls_her(old self, action, self)
   claim rules.she_waits_until_she_is_free(old self, action, self)
-  claim rules.props_are_taken_fairly(old self, action, self)
-  claim rules.loot_is_kept_until_dropped_or_caught(old self, action, self)
-  claim rules.the_puppy_moves_only_as_asked(old self, action, self)
-  claim rules.only_a_caught_puppy_has_to_sit(old self, self)
-  claim rules.a_theft_off_camera_succeeds(old self, action, self)
+  claim rules.a_finished_show_is_final(old self, self)
+
+  // The stars
   claim rules.just_the_grabs_are_counted(old self, self)
   claim rules.taking_back_is_free(old self, self)
   claim rules.seen_tells_the_truth(old self, self)
 
-  if @is_over() { return }
+  if not @is_over() { @act(action) }
+  if not @is_over() { @judge_the_scene() }
+}
+
+// The first half of `apply`, before the cameras and the presenter react.
+fn Broadcast.act(edit self, action: Action) {
+  proved require not @is_over()
+
+  claim halves.keeps_most_rules(old self, action, self)
+  claim halves.she_has_yet_to_glance(old self, self)
+  claim halves.nobody_is_caught_yet(old self, action, self)
+  claim if @is_over() { rules.she_takes_in_all_that_she_sees(old self, self) }
 
   match action {
-    :tick => {
-      @time += beat
-      @let_her_work()
-      if @is_over() { return }
-
-      @director.tick(@presenter.spot)
-      @puppy.tick()
-    }
+    :tick => @tick()
     :trot(direction) => @puppy.trot(direction)
     :grab_or_drop => @grab_or_drop()
     :bark => @bark()
   }
+}
 
-  // What's known halfway, which keeps the proof quick. So far, only her search or the grab itself
-  // can have told her that a prop is missing.
-  prove every prop: Prop {
-    if @presenter.mind.misses(prop) and not (old @presenter).mind.misses(prop) {
-      (@stock.is_stolen(prop) and (old @presenter).is_looking_for(prop))
-        or rules.she_sees_it_grabbed(prop, old self, self)
-    }
-  }
+fn Broadcast.tick(edit self) {
+  proved require not @is_over()
 
-  prove rules.she_finds_props_fairly(old self, action, self)
-  prove rules.nothing_vanishes_before_her_eyes(old self, self)
-  prove rules.props_are_taken_fairly(old self, action, self)
-  prove rules.a_theft_off_camera_succeeds(old self, action, self)
-  prove rules.her_search_is_thorough(old self, action, self)
-  prove rules.taking_back_is_free(old self, self)
-  prove rules.just_the_grabs_are_counted(old self, self)
-  prove if @puppy.is_in_disgrace() { (old @puppy).is_in_disgrace() }
-  prove if @stock.carried is not none and @is_in_shot(@puppy.spot) {
-    @stock.carried == old @stock.carried
-  }
+  @time += beat
+  @let_her_work()
+  if @is_over() { return }
 
-  // These come last, so that they judge the same scene that the player is about to see.
-  @catch_thief()
-  prove rules.her_search_is_thorough(old self, action, self)
-  @let_her_glance()
+  @director.tick(@presenter.spot)
+  @puppy.tick()
+}
 
-  // Her glance passes over a prop that she has already given up on, but that still counts as seen.
-  if @stock.carried is not none and @presenter.sees(@puppy.spot) { @was_seen = true }
+fn Broadcast.let_her_work(edit self) {
+  proved require not @is_over()
+
+  // This claim keeps the proof of `act` quick.
+  claim halves.she_has_yet_to_glance(old self, self)
+
+  before = @plan()
+  if @presenter.work(edit @stock) is some(event) { @narrate(event, before) }
 }
 
 fn Broadcast.grab_or_drop(edit self) {
   proved require not @is_over()
 
+  // These claims sum up a grab or a drop, which keeps `apply`'s proof within the search's limit.
   claim if @stock.carried is some(prop) and old @stock.carried != prop {
     old @stock.carried is none and (old self).prop_to_grab() == prop
   }
@@ -299,15 +273,20 @@ fn Broadcast.grab_or_drop(edit self) {
   claim rules.taking_back_is_free(old self, self)
   claim rules.just_the_grabs_are_counted(old self, self)
   claim rules.the_puppy_moves_only_as_asked(old self, :grab_or_drop, self)
-  claim @was_seen
-    == (old @was_seen
-      or (@stock.carried is some(prop) and rules.she_sees_it_grabbed(prop, old self, self)))
+  claim halves.she_has_yet_to_glance(old self, self)
 
   if @puppy.is_in_disgrace() { return }
 
   if @stock.carried is not none {
     @stock.drop_at(@puppy.spot)
   } else if @prop_to_grab() is some(prop) {
+    // This step keeps the proof of `taking_back_is_free` quick.
+    prove every dropped in @taken {
+      if @stock.spot_of(dropped) == @puppy.spot {
+        rules.is_there_for_the_taking(dropped, self) and @taken.has(prop)
+      }
+    }
+
     spot = @stock.spot_of(prop) else panic("it's within reach")
     @stock.grab(prop)
     @puppy.cancel_step()
@@ -328,9 +307,27 @@ fn Broadcast.bark(edit self) {
   @narrate(event, @plan())
 }
 
+// The second half of `apply`. The cameras and the presenter judge the same scene that the player is
+// about to see.
+fn Broadcast.judge_the_scene(edit self) {
+  proved require not @is_over()
+
+  claim halves.nobody_moves(old self, self)
+  claim halves.a_thief_is_judged(old self, self)
+  claim halves.she_is_put_right(old self, self)
+  claim rules.she_overlooks_nothing(self)
+
+  @catch_thief()
+  @let_her_glance()
+
+  // Her glance passes over a prop that she has already given up on, but that still counts as seen.
+  if @stock.carried is not none and @presenter.sees(@puppy.spot) { @was_seen = true }
+}
+
 fn Broadcast.catch_thief(edit self) {
   proved require not @is_over()
 
+  // These claims sum up a catch, which keeps `apply`'s proof within the search's limit.
   claim @stock.carried == if @is_in_shot(@puppy.spot) { none } else { old @stock.carried }
   claim if @stock.carried == old @stock.carried { identical(self, old self) } else { @was_seen }
   claim every prop: Prop {
@@ -359,6 +356,7 @@ fn Broadcast.catch_thief(edit self) {
 fn Broadcast.let_her_glance(edit self) {
   proved require not @is_over()
 
+  // These claims sum up her glance, which keeps `apply`'s proof within the search's limit.
   claim terminates
   claim @presenter.has_only_glanced(old @presenter, @stock, @puppy.spot)
   claim every prop: Prop { not @presenter.overlooks(prop, @stock, @puppy.spot) }
@@ -385,13 +383,6 @@ fn Broadcast.let_her_glance(edit self) {
     event = @presenter.glance(@stock, @puppy.spot) else return
     @narrate(event, before)
   }
-}
-
-fn Broadcast.let_her_work(edit self) {
-  proved require not @is_over()
-
-  before = @plan()
-  if @presenter.work(edit @stock) is some(event) { @narrate(event, before) }
 }
 
 fn Broadcast.narrate(edit self, event: Event, before: Plan) {

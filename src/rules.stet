@@ -1,10 +1,20 @@
-// The longer rules of the show, each about the episode before and after one action.
+// The rules of the show, each about the episode before and after one action.
 // `Broadcast.apply` is proved to keep them. None of this is built into the program.
 import ./broadcast { Action, Broadcast }
 import ./props { Prop }
 
+// Terms that the rules share
+
 spec fn she_looks_for(prop: Prop, before: Broadcast, action: Action) -> Bool {
   action == :tick and before.presenter.is_looking_for(prop)
+}
+
+pub spec fn she_looks_in_vain(prop: Prop, before: Broadcast, after: Broadcast) -> Bool {
+  after.stock.is_stolen(prop) and before.presenter.is_looking_for(prop)
+}
+
+pub spec fn she_comes_to_miss(prop: Prop, before: Broadcast, after: Broadcast) -> Bool {
+  after.presenter.mind.misses(prop) and not before.presenter.mind.misses(prop)
 }
 
 spec fn is_caught_with(prop: Prop, before: Broadcast, after: Broadcast) -> Bool {
@@ -19,11 +29,17 @@ pub spec fn she_sees_it_grabbed(prop: Prop, before: Broadcast, after: Broadcast)
   is_lying_in_her_sight(prop, before) and after.stock.carried == prop
 }
 
-// All that's in her sight is as she believes, and a puppy that's carrying something there is seen.
-pub spec fn she_overlooks_nothing(show: Broadcast) -> Bool {
-  (her, puppy) = (show.presenter, show.puppy.spot)
-  if show.stock.carried is not none and her.sees(puppy) and not show.was_seen { return false }
-  every prop: Prop { not her.overlooks(prop, show.stock, puppy) }
+// What she knows
+
+// She misses a prop only if it's really gone, and she has looked for it or seen it taken.
+pub spec fn she_misses_props_fairly(before: Broadcast, after: Broadcast) -> Bool {
+  every prop: Prop {
+    if she_comes_to_miss(prop, before, after) {
+      she_looks_in_vain(prop, before, after)
+        or she_sees_it_grabbed(prop, before, after)
+        or (after.stock.carried == prop and after.presenter.sees(after.puppy.spot))
+    }
+  }
 }
 
 // She comes to believe that a prop is back, or has moved, only if it's really there, and she sees
@@ -38,6 +54,20 @@ pub spec fn she_finds_props_fairly(before: Broadcast, action: Action, after: Bro
           or is_caught_with(prop, before, after))
     }
   }
+}
+
+// All that's in her sight is as she believes, and a puppy that's carrying something there is seen.
+pub spec fn she_overlooks_nothing(show: Broadcast) -> Bool {
+  (her, puppy) = (show.presenter, show.puppy.spot)
+  if show.stock.carried is not none and her.sees(puppy) and not show.was_seen { return false }
+  every prop: Prop { not her.overlooks(prop, show.stock, puppy) }
+}
+
+// While the show is on she overlooks nothing, whatever the scene was before. She gets no glance in
+// the beat that ends it, but that beat brings nothing new into her sight.
+pub spec fn she_takes_in_all_that_she_sees(before: Broadcast, after: Broadcast) -> Bool {
+  if after.is_over() and not she_overlooks_nothing(before) { return true }
+  she_overlooks_nothing(after)
 }
 
 // No prop leaves a spot that she's watching without her knowledge, whoever takes it and from where.
@@ -63,6 +93,121 @@ pub spec fn her_search_is_thorough(before: Broadcast, action: Action, after: Bro
       her.mind.misses(prop) or is_caught_with(prop, before, after)
     }
   }
+}
+
+// Trotting and grabbing
+
+// The puppy moves only for a trot key: at once, or in the next beat if its step had to wait. A grab
+// that gets a prop leaves no step waiting, so any later move is for a later key. Neither a bark nor
+// any other space touches the waiting step.
+pub spec fn the_puppy_moves_only_as_asked(
+  before: Broadcast,
+  action: Action,
+  after: Broadcast,
+) -> Bool {
+  (was, puppy) = (before.puppy, after.puppy)
+  has_stayed = puppy.spot == was.spot
+  has_grabbed = before.stock.carried is none and after.stock.carried is not none
+  match action {
+    :trot(direction) => (has_stayed or was.spot.step(direction) == puppy.spot)
+      and (puppy.pending == was.pending or (has_stayed and puppy.pending == direction))
+    :tick => (has_stayed
+        or (was.pending is some(direction) and was.spot.step(direction) == puppy.spot))
+      and (puppy.pending is none or after.is_over())
+    :grab_or_drop | :bark => has_stayed
+      and puppy.pending == if has_grabbed { none } else { was.pending }
+  }
+}
+
+// A prop lies where it is until she picks it up, or the puppy grabs it from a step away at most.
+pub spec fn props_are_taken_fairly(before: Broadcast, action: Action, after: Broadcast) -> Bool {
+  every prop: Prop {
+    if before.stock.spot_of(prop) is some(spot) and after.stock.spot_of(prop) != spot {
+      after.presenter.holding == prop
+        or (action == :grab_or_drop
+          and after.stock.carried == prop
+          and spot.distance(after.puppy.spot) <= 1)
+    }
+  }
+}
+
+pub spec fn is_there_for_the_taking(prop: Prop, show: Broadcast) -> Bool {
+  if show.puzzle.tied.has(prop) { return false }
+
+  (camera, puppy) = (show.director.live, show.puppy.spot)
+  spot = show.stock.spot_of(prop) else return false
+  spot.distance(puppy) <= 1 and not camera.covers(spot) and not camera.covers(puppy)
+}
+
+// What's underfoot comes before what's a step away. Within each of those, a prop that has been
+// taken comes before one that hasn't.
+pub spec fn is_preferred(prop: Prop, other: Prop, show: Broadcast) -> Bool {
+  is_underfoot = show.stock.spot_of(prop) == show.puppy.spot
+  if is_underfoot != (show.stock.spot_of(other) == show.puppy.spot) { return is_underfoot }
+  show.taken.has(prop) and not show.taken.has(other)
+}
+
+// A grab comes up empty only if there's nothing to take. A puppy that could never take anything
+// would keep all of the other rules.
+pub spec fn a_theft_off_camera_succeeds(
+  before: Broadcast,
+  action: Action,
+  after: Broadcast,
+) -> Bool {
+  puppy = before.puppy
+  is_free = before.stock.carried is none and not puppy.is_in_disgrace() and not before.is_over()
+  if action != :grab_or_drop or not is_free { return true }
+
+  if after.stock.carried is some(loot) { return is_there_for_the_taking(loot, before) }
+  every prop: Prop { not is_there_for_the_taking(prop, before) }
+}
+
+// A puppy that's caught has to sit, and its prop goes back on its shelf, as the presenter is told.
+// Otherwise it keeps the prop until it drops it, at its feet or in the den that it's in.
+pub spec fn loot_is_kept_until_dropped_or_caught(
+  before: Broadcast,
+  action: Action,
+  after: Broadcast,
+) -> Bool {
+  prop = before.stock.carried else return true
+  if before.is_over() { return true }
+
+  lying = after.stock.spot_of(prop)
+  if action == :grab_or_drop and not before.puppy.is_in_disgrace() {
+    lying is some(spot) and (spot == after.puppy.spot or spot.is_in_den_with(after.puppy.spot))
+  } else if is_caught_with(prop, before, after) {
+    lying == before.stock.home_of(prop)
+      and after.presenter.mind.expected_spot(prop) == lying
+      and after.puppy.is_in_disgrace()
+  } else {
+    after.stock.carried == prop
+  }
+}
+
+// The cameras
+
+// The viewers never see a prop being snatched, and while the show is on, the puppy never keeps one
+// in the live shot.
+pub spec fn no_theft_succeeds_on_camera(before: Broadcast, after: Broadcast) -> Bool {
+  prop = after.stock.carried else return true
+  if before.stock.spot_of(prop) is some(spot) and after.is_in_shot(spot) { return false }
+  after.is_over() or not after.is_in_shot(after.puppy.spot)
+}
+
+pub spec fn only_a_caught_puppy_has_to_sit(before: Broadcast, after: Broadcast) -> Bool {
+  if before.puppy.is_in_disgrace() or not after.puppy.is_in_disgrace() { return true }
+  before.stock.carried is some(prop) and is_caught_with(prop, before, after)
+}
+
+pub spec fn no_camera_goes_live_without_warning(before: Broadcast, after: Broadcast) -> Bool {
+  after.director.live == before.director.live or before.director.next == after.director.live
+}
+
+// Time
+
+// The player's moves take no time, and don't hurry the cameras.
+pub spec fn moves_take_no_time(before: Broadcast, action: Action, after: Broadcast) -> Bool {
+  action == :tick or (after.time == before.time and identical(after.director, before.director))
 }
 
 // A bark adds three seconds to her wait, and turns her toward the puppy.
@@ -91,104 +236,11 @@ pub spec fn she_waits_until_she_is_free(
   was.beats_to_wait() == 0 or (has_done_nothing and her.beats_to_wait() == was.beats_to_wait() - 1)
 }
 
-// A prop lies where it is until she picks it up, or the puppy grabs it from a step away at most.
-pub spec fn props_are_taken_fairly(before: Broadcast, action: Action, after: Broadcast) -> Bool {
-  every prop: Prop {
-    if before.stock.spot_of(prop) is some(spot) and after.stock.spot_of(prop) != spot {
-      after.presenter.holding == prop
-        or (action == :grab_or_drop
-          and after.stock.carried == prop
-          and spot.distance(after.puppy.spot) <= 1)
-    }
-  }
+pub spec fn a_finished_show_is_final(before: Broadcast, after: Broadcast) -> Bool {
+  not before.is_over() or identical(after, before)
 }
 
-// A puppy that's caught has to sit, and its prop goes back on its shelf, as the presenter is told.
-// Otherwise it keeps the prop until it drops it, at its feet or in the den that it's in.
-pub spec fn loot_is_kept_until_dropped_or_caught(
-  before: Broadcast,
-  action: Action,
-  after: Broadcast,
-) -> Bool {
-  prop = before.stock.carried else return true
-  if before.is_over() { return true }
-
-  lying = after.stock.spot_of(prop)
-  if action == :grab_or_drop and not before.puppy.is_in_disgrace() {
-    lying is some(spot) and (spot == after.puppy.spot or spot.is_in_den_with(after.puppy.spot))
-  } else if is_caught_with(prop, before, after) {
-    lying == before.stock.home_of(prop)
-      and after.presenter.mind.expected_spot(prop) == lying
-      and after.puppy.is_in_disgrace()
-  } else {
-    after.stock.carried == prop
-  }
-}
-
-// The puppy moves only for a trot key: at once, or in the next beat if its step had to wait. A grab
-// that gets a prop leaves no step waiting, so any later move is for a later key. Neither a bark nor
-// any other space touches the waiting step.
-pub spec fn the_puppy_moves_only_as_asked(
-  before: Broadcast,
-  action: Action,
-  after: Broadcast,
-) -> Bool {
-  (was, puppy) = (before.puppy, after.puppy)
-  has_stayed = puppy.spot == was.spot
-  has_grabbed = before.stock.carried is none and after.stock.carried is not none
-  match action {
-    :trot(direction) => (has_stayed or was.spot.step(direction) == puppy.spot)
-      and (puppy.pending == was.pending or (has_stayed and puppy.pending == direction))
-    :tick => (has_stayed
-        or (was.pending is some(direction) and was.spot.step(direction) == puppy.spot))
-      and (puppy.pending is none or after.is_over())
-    :grab_or_drop | :bark => has_stayed
-      and puppy.pending == if has_grabbed { none } else { was.pending }
-  }
-}
-
-pub spec fn only_a_caught_puppy_has_to_sit(before: Broadcast, after: Broadcast) -> Bool {
-  if before.puppy.is_in_disgrace() or not after.puppy.is_in_disgrace() { return true }
-  before.stock.carried is some(prop) and is_caught_with(prop, before, after)
-}
-
-pub spec fn is_there_for_the_taking(prop: Prop, show: Broadcast) -> Bool {
-  if show.puzzle.tied.has(prop) { return false }
-
-  (camera, puppy) = (show.director.live, show.puppy.spot)
-  spot = show.stock.spot_of(prop) else return false
-  spot.distance(puppy) <= 1 and not camera.covers(spot) and not camera.covers(puppy)
-}
-
-// What's underfoot comes before what's a step away. Within each of those, a prop that has been
-// taken comes before one that hasn't.
-pub spec fn is_preferred(prop: Prop, other: Prop, show: Broadcast) -> Bool {
-  is_underfoot = show.stock.spot_of(prop) == show.puppy.spot
-  if is_underfoot != (show.stock.spot_of(other) == show.puppy.spot) { return is_underfoot }
-  show.taken.has(prop) and not show.taken.has(other)
-}
-
-// Nothing new counts as taken while the puppy stands on a prop that it has already taken.
-pub spec fn taking_back_is_free(before: Broadcast, after: Broadcast) -> Bool {
-  every dropped in before.taken {
-    if before.stock.spot_of(dropped) == before.puppy.spot { after.taken == before.taken }
-  }
-}
-
-// A grab comes up empty only if there's nothing to take. A puppy that could never take anything
-// would keep all of the other rules.
-pub spec fn a_theft_off_camera_succeeds(
-  before: Broadcast,
-  action: Action,
-  after: Broadcast,
-) -> Bool {
-  puppy = before.puppy
-  is_free = before.stock.carried is none and not puppy.is_in_disgrace() and not before.is_over()
-  if action != :grab_or_drop or not is_free { return true }
-
-  if after.stock.carried is some(loot) { return is_there_for_the_taking(loot, before) }
-  every prop: Prop { not is_there_for_the_taking(prop, before) }
-}
+// The stars
 
 // A prop counts as taken exactly when it has been in the puppy's mouth.
 pub spec fn just_the_grabs_are_counted(before: Broadcast, after: Broadcast) -> Bool {
@@ -201,6 +253,13 @@ pub proof fn took_never_falls(before: Broadcast, after: Broadcast) {
   require just_the_grabs_are_counted(before, after)
 
   claim after.took() >= before.took()
+}
+
+// Nothing new counts as taken while the puppy stands on a prop that it has already taken.
+pub spec fn taking_back_is_free(before: Broadcast, after: Broadcast) -> Bool {
+  every dropped in before.taken {
+    if before.stock.spot_of(dropped) == before.puppy.spot { after.taken == before.taken }
+  }
 }
 
 // The puppy comes to be seen exactly when it's caught on camera, or she sees a prop grabbed or
