@@ -1,4 +1,4 @@
-// Retries and reports, played through the screen.
+// Whole tries, retries and reports, played through the screen.
 import ./controls
 import ./player
 import ./props { Prop }
@@ -43,6 +43,16 @@ fn Screen.play_to_the_end(edit self, loot: [Prop]) -> Text {
 
   player.watch_to_the_end(edit @app.show)
   @press()
+}
+
+test "README.md's first episode can be played as it says" {
+  var screen = episode_titles(10)
+  titles = screen.press()
+  expect titles.contains("🐶 is you. You would prefer a lighthouse.")
+  expect titles.contains("Par is 2. Tied down: glue, roll.")
+
+  closing = screen.play_to_the_end([:tube, :baguette])
+  expect closing.contains("tower: kitchen roll (she meant to)") and closing.contains("YOU WIN!")
 }
 
 test "r on the closing screen opens the same titles at once, after a win or a loss" {

@@ -54,7 +54,7 @@ pub type Presenter {
 
 pub fn Presenter.new(layout: Layout) -> Presenter { Presenter { mind: Mind(layout) } }
 
-// The shape of her sight, as NOTES.md gives it, for a spot that's this far to the right of her and
+// The shape of her sight, as README.md gives it, for a spot that's this far to the right of her and
 // below her. It shares nothing with `sees`, so that one slip can't change both.
 pub spec fn is_in_view(facing: Direction, right: Int, below: Int) -> Bool {
   opaque
