@@ -76,10 +76,9 @@ and ties that leave the wish with no par are refused.
 
 ## What's proved, and what's only tested
 
-In short, it's proved that the game is fair: she makes what she should, she knows only what she
-could have found out, and par and the stars tell the truth. What you see and read, which key does
-what, and whether there's time to win are only tested. `stet prove` checks the proofs, and
-`stet test --scripts` runs the tests.
+The proofs cover how she chooses what to make, how she learns where the props are, and that par and
+the stars are counted truly. What you see and read, which key does what, and whether there's time to
+win are only tested. `stet prove` checks the proofs, and `stet test --scripts` runs the tests.
 
 What's proved holds in every try, whatever the puppy does. The show's clock runs in beats, eight to
 a second.
